@@ -1,0 +1,21 @@
+# Notes
+
+## Open questions about the spec
+- **May an attribute lose its last bit?** The spec builds the address from "some hashed bits of
+  every attribute", so here it may not, even if nobody searches by it.
+- **Should a bit move when that saves bucket reads but no work?** Counted in buckets, the best
+  layout for searches by orientation gives it nearly every bit, and so piles the whole file into
+  two or three buckets. The spec says "only if", so here a saving isn't enough: the taker's stored
+  values must also spell more than half of the patterns that its bits would allow.
+- **Which searches are "the recorded searches"?** A tally that never forgot would be ever slower to
+  follow a change of habit, so it holds the latest 1,000.
+- **Does the file grow more buckets?** The spec only moves bits, so the number of buckets is fixed
+  when the store is made, and a full bucket takes overflow pages.
+
+## Rules that must always hold
+1. A search returns every record that matches, once, and no other, even halfway through a reshuffle.
+2. A search reads only the buckets that fit the bits it knows.
+3. A bit changes hands only if that lowers the bucket reads for the recorded searches.
+4. Each record lives in exactly one bucket after any kill, power cut or disk failure.
+5. Records are added or removed all together or not at all, and a change that was reported stays.
+6. A damaged page is reported, and never passed off as an answer.
