@@ -1,0 +1,126 @@
+// A layout says which attribute owns each bit of a bucket's address. Bit n of a record's address is
+// bit n of the hash of its owner's value, so a search knows the bits of the attributes it names.
+
+pub const max_bits = 20  // A bucket has a page to itself, so this makes an empty store 4 GiB.
+
+pub type Attribute = Size                     // A position among the store's attributes.
+pub type Slot = Int where 0 <= it < max_bits  // A position among the address's bits.
+pub type Bucket = u32
+
+pub type Layout { pub readonly attribute_count: Size, pub readonly owners: List<Attribute> }
+  claim 1 <= @attribute_count <= @owners.size <= max_bits
+  claim every owner in @owners { owner < @attribute_count }
+
+  // Every attribute has a part in the address.
+  claim every attribute in 0..@attribute_count { @owners.has(attribute) }
+
+// Gives each attribute its share of the bits. Returns none if a share or their total is too large
+// or too small.
+pub fn Layout.of_shares(shares: [Int]) -> Layout? {
+  var owners = List<Attribute>()
+  for attribute, share in shares {
+    if not (1 <= share <= max_bits - owners.size) { return none }
+    owners.grow_by(share, attribute)
+  }
+
+  if owners.is_empty() { return none }
+  Layout { attribute_count: shares.size, owners }
+}
+
+pub fn Layout.bucket_count(self) -> Bucket { u32(1) << @owners.size }
+
+pub fn Layout.share_of(self, attribute: Attribute) -> Size {
+  @owners.count(owner => owner == attribute)
+}
+
+pub fn bit_at(word: u32, slot: Slot) -> Bool { ((word >> slot) & 1) == 1 }
+
+// The address of a record whose attributes have these hashes.
+pub fn Layout.address(self, hashes: [u32]) -> Bucket {
+  require hashes.size == @attribute_count
+  claim result < @bucket_count()
+  claim every slot, owner in @owners { bit_at(result, slot) == bit_at(hashes[owner], slot) }
+
+  var address: Bucket = 0
+  for slot, owner in @owners {
+    invariant address < u32(1) << slot
+    invariant every done in 0..slot { bit_at(address, done) == bit_at(hashes[@owners[done]], done) }
+
+    address = extended(address, slot, bit_at(hashes[owner], slot))
+  }
+
+  address
+}
+
+// Puts one more bit on top of the `slot` bits that an address has so far.
+fn extended(start: Bucket, slot: Slot, is_set: Bool) -> Bucket {
+  proved require start < u32(1) << slot
+  claim result == start + if is_set { u32(1) << slot } else { 0 }
+  claim bit_at(result, slot) == is_set
+  claim every lower in 0..max_bits {
+    if lower < slot { bit_at(result, lower) == bit_at(start, lower) }
+  }
+
+  if is_set { start | (u32(1) << slot) } else { start }
+}
+
+// Whether the lowest `slots` bits of a bucket's address agree with the hashes that a search knows.
+pub spec fn Layout.fits(self, known: [u32?], bucket: Bucket, slots: Int) -> Bool {
+  every slot, owner in @owners {
+    if slot < slots and known.get(owner) is some(some(hash)) {
+      bit_at(bucket, slot) == bit_at(hash, slot)
+    }
+  }
+}
+
+// The buckets that a search has to read, in rising order. `known` has a hash for each attribute
+// that it names.
+pub fn Layout.buckets(self, known: [u32?]) -> List<Bucket> {
+  require known.size == @attribute_count
+  claim every bucket in result {
+    bucket < @bucket_count() and @fits(known, bucket, @owners.size)
+  }
+
+  claim every bucket in 0..@bucket_count() {
+    if @fits(known, bucket, @owners.size) { result.has(bucket) }
+  }
+
+  claim every i in 0..result.size {
+    every j in 0..i { result[j] < result[i] }
+  }
+
+  claim result.size == 1 << @owners.count(owner => known[owner] is none)
+
+  var buckets: List<Bucket> = [0]
+  for slot, owner in @owners {
+    invariant every bucket in buckets { bucket < u32(1) << slot and @fits(known, bucket, slot) }
+    invariant every bucket in 0..u32(1) << slot {
+      if @fits(known, bucket, slot) { buckets.has(bucket) }
+    }
+
+    invariant every i in 0..buckets.size {
+      every j in 0..i { buckets[j] < buckets[i] }
+    }
+
+    invariant buckets.size == 1 << @owners[..slot].count(each => known[each] is none)
+
+    spec starts = buckets
+    if known[owner] is some(hash) {
+      buckets = buckets.map(start => extended(start, slot, bit_at(hash, slot)))
+    } else {
+      buckets = buckets + buckets.map(start => extended(start, slot, true))
+    }
+
+    // A bucket that fits one more slot is the extension of one that fitted before.
+    prove every bucket in 0..u32(1) << (slot + 1) {
+      if @fits(known, bucket, slot + 1) { buckets.has(bucket) }
+    } by {
+      spec start = if bucket < u32(1) << slot { bucket } else { bucket - (u32(1) << slot) }
+      prove bucket == extended(start, slot, bucket != start)
+      prove @fits(known, start, slot)
+      prove starts.has(start)
+    }
+  }
+
+  buckets
+}
