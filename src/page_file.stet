@@ -1,0 +1,137 @@
+// A file of pages that change in place, all together or not at all.
+//
+// A commit saves the new pages in a journal, writes them in place, and then removes the journal.
+// Saving the journal is the moment at which the change happens. If a run finds one, a reader looks
+// at its pages in place of the file's, and a writer commits them again.
+import bytes { Bytes }
+import io
+import ./page { Image, Page, PageNumber, page_size }
+import ./problem { Damaged, Refused }
+
+pub type Access = reading | writing
+
+type Changes = Map<PageNumber, Image>
+
+data Journal { pages: Changes }
+Journal is Bytes { is_saved = true }
+
+// Holds a lock until it's dropped. Readers share theirs, and a writer is alone.
+pub type PageFile { folder: Path, file: io.File, access: Access, changes: Changes }
+
+// Makes the file, in a folder that's new or has nothing in it. It appears whole or not at all.
+pub fn create(folder: Path, count: PageNumber, image_of: fn(PageNumber) -> Image) {
+  io.make_folders(folder)
+  _gate = io.lock("{folder}/")
+
+  // An earlier try that was killed may have left a hidden file.
+  if io.list_names(folder).any(name => not name.starts_with(".")) {
+    fail Refused { why: "{folder.display()} isn't empty" }
+  }
+
+  io.save_with("{folder}/pages", add => for number in 0..count { add(image_of(number)) })
+}
+
+pub fn PageFile.open(folder: Path, access: Access) -> PageFile {
+  file = open_locked(folder, access) catch io.Error { reason: :missing, .. } {
+    fail Refused { why: "there's no store in {folder.display()}" }
+  }
+
+  var pages = PageFile { folder, file, access, changes: read_journal(folder) }
+  if access is :writing { pages.commit() }
+  pages
+}
+
+// A run holds the folder's lock while it waits for the file's. That stops a reshuffle from taking
+// its next turn ahead of a waiting search, and a stream of searches from keeping a writer out.
+fn open_locked(folder: Path, access: Access) -> io.File {
+  file = match access {
+    :reading => io.open("{folder}/pages")
+    :writing => io.open_to_write("{folder}/pages", create: false)
+  }
+
+  _gate = io.lock("{folder}/")
+  file.lock(shared: access is :reading)
+  file
+}
+
+fn read_journal(folder: Path) -> Changes {
+  saved = io.read("{folder}/journal") catch io.Error { reason: :missing, .. } { return Map() }
+  if bytes.try_decode<Journal>(saved) is some(journal)
+      and journal.pages.all((number, image) => Page.read(number, image) is not none) {
+    return journal.pages
+  }
+
+  fail Damaged { what: "the journal can't be read" }
+}
+
+// Appends a page's payload to `contents`, and returns the number of the next page in its chain.
+pub fn PageFile.read(self, number: PageNumber, edit contents: List<u8>) -> PageNumber {
+  image: Image = if @changes.get(number) is some(changed) {
+    changed
+  } else {
+    @file.read_exact(offset_of(number), page_size)
+      else fail Damaged { what: "page {number} is missing" }
+  }
+
+  found = Page.read(number, image) else fail Damaged { what: "page {number} fails its checksum" }
+  contents.extend(found.payload)
+  found.next
+}
+
+// The change stays in memory until `commit`.
+pub fn PageFile.write(edit self, number: PageNumber, contents: Page) {
+  require @access is :writing
+
+  @changes[number] = contents.image(number)
+}
+
+// Frees the space past the first `count` pages, which a commit that didn't finish may have taken.
+pub fn PageFile.trim(self, count: PageNumber) {
+  require @access is :writing
+
+  if @file.size() > offset_of(count) { @file.resize(offset_of(count)) }
+}
+
+// Makes every write since the last commit durable. If it fails, they've all happened or none has.
+pub fn PageFile.commit(edit self) {
+  require @access is :writing
+
+  if @changes.is_empty() { return }
+  var changes = replace(edit @changes, Map())
+
+  // Nothing leads to a page past the end yet, so those need no journal. Writing them first also
+  // means that a disk with no room for them refuses the change before it has happened.
+  end = @file.size()
+  if changes.any((number, _) => offset_of(number) >= end) {
+    for number, image in changes {
+      if offset_of(number) >= end { @file.write_at(offset_of(number), image) }
+    }
+
+    @file.sync()
+    changes.retain((number, _) => offset_of(number) < end)
+  }
+
+  overwrite(@folder, @file, Journal { pages: changes })
+}
+
+fn overwrite(folder: Path, file: io.File, journal: Journal) {
+  // A page is only overwritten once a journal that has its new contents is on the disk.
+  claim before io.File.write_at(_, at, image) {
+    any io.save(_, saved, durable) returned _ { durable and saved == bytes.encode(journal) }
+      and any number, page in journal.pages { at == offset_of(number) and image == page }
+  }
+
+  // The journal is only removed once the pages that were written have been synced.
+  claim before io.remove(_, _) { io.File.sync returned _ }
+  claim before io.File.write_at(_, _, _) { not io.File.sync called }
+
+  io.save("{folder}/journal", bytes.encode(journal))
+  for number, image in journal.pages { file.write_at(offset_of(number), image) }
+  file.sync()
+
+  // If a power cut brings the journal back, it only repeats what the file has. The next commit
+  // replaces it for good before it overwrites anything.
+  io.remove("{folder}/journal", durable: false)
+}
+
+fn offset_of(number: PageNumber) -> Int { Int(number) * page_size }
