@@ -1,5 +1,6 @@
 // A layout says which attribute owns each bit of a bucket's address. Bit n of a record's address is
 // bit n of the hash of its owner's value, so a search knows the bits of the attributes it names.
+import bytes { Bytes }
 
 pub const max_bits = 20  // A bucket has a page to itself, so this makes an empty store 4 GiB.
 
@@ -13,6 +14,8 @@ pub type Layout { pub readonly attribute_count: Size, pub readonly owners: List<
 
   // Every attribute has a part in the address.
   claim every attribute in 0..@attribute_count { @owners.has(attribute) }
+
+pub Layout is Bytes
 
 // Gives each attribute its share of the bits. Returns none if a share or their total is too large
 // or too small.
@@ -123,4 +126,17 @@ pub fn Layout.buckets(self, known: [u32?]) -> List<Bucket> {
   }
 
   buckets
+}
+
+// Whether a search knows only hashes that a record has.
+pub spec fn agrees(known: [u32?], hashes: [u32]) -> Bool {
+  known.size == hashes.size
+    and every i in 0..known.size { known[i] is none or known[i] == hashes[i] }
+}
+
+pub proof fn address_is_read(layout: Layout, known: [u32?], hashes: [u32]) {
+  require hashes.size == layout.attribute_count, agrees(known, hashes)
+  claim layout.buckets(known).has(layout.address(hashes))
+
+  prove layout.fits(known, layout.address(hashes), layout.owners.size)
 }

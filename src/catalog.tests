@@ -1,0 +1,24 @@
+test "the hash is the one that saved stores were built with" {
+  expect hash("") == 0x02cc_5d05 and hash("abc") == 0x32d1_53ff
+}
+
+test "only attributes choose a bucket" {
+  catalog = Catalog.parse(["country=4", "year=4"], ["title"])
+  expect catalog.columns == ["country", "year", "title"]
+  expect catalog.home_of(["", "abc", each("Lima", "Cusco")]) == 0xf5
+  expect catalog.buckets_for(Query { values: ["", "abc", none] }) == [0xf5]
+  expect catalog.buckets_for(Query { values: ["", none, none] }).size == 16
+  expect catalog.buckets_for(Query { values: [none, none, "Lima"] }).size == 256
+}
+
+test "columns need names of their own, and attributes need bits" {
+  expect Catalog.parse([each("year", "year=", "year=two")], []) fails Refused { .. }
+  expect Catalog.parse(["year=1"], ["year"]) fails Refused { why: "year is given twice" }
+  expect Catalog.parse(["year=1"], [each("", "a=b", "-a")]) fails Refused {
+    why: "a name can't be empty, have a = in it or start with a -",
+  }
+
+  expect Catalog.parse([each("year=0", "year=-1", "year=21")], []) fails Refused {
+    why: "each attribute needs at least 1 bit, and they can share 20",
+  }
+}
