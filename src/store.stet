@@ -1,0 +1,94 @@
+// Records in buckets. Chain 0 holds the catalog, and chain n + 1 holds bucket n.
+import bytes { Bytes }
+import ./catalog { Catalog }
+import ./chains { Chain, Chains }
+import ./layout { Bucket }
+import ./page_file { Access }
+import ./problem { Damaged }
+import ./query { Query, Record }
+
+const catalog_chain: Chain = 0
+
+data SavedBucket { records: List<Record> }
+SavedBucket is Bytes { is_saved = true }
+
+// One turn at a store. A method that changes it commits the change and ends the turn.
+pub type Store { chains: Chains, pub readonly catalog: Catalog }
+
+pub data Found { records: List<Record>, buckets_read: Size }
+
+pub fn create(folder: Path, catalog: Catalog) {
+  chains.create(folder, catalog.bucket_count() + 1, bytes.encode(catalog))
+}
+
+pub fn Store.open(folder: Path, access: Access) -> Store {
+  opened = Chains.open(folder, access)
+  if bytes.try_decode<Catalog>(opened.read(catalog_chain)) is some(found)
+      and opened.count() == found.bucket_count() + 1 {
+    return Store { chains: opened, catalog: found }
+  }
+
+  fail Damaged { what: "the catalog can't be read" }
+}
+
+// Returns the matching records, in no particular order.
+pub fn Store.search(self, query: Query) -> Found {
+  require query.values.size == @catalog.columns.size
+
+  var found = Found { records: [], buckets_read: 0 }
+  for bucket in @catalog.buckets_for(query) {
+    var records = @read_bucket(bucket)
+    records.retain(record => query.matches(record))
+    found.records.append(records)
+    found.buckets_read += 1
+  }
+
+  found
+}
+
+// Returns how many of the records were new. One that's already there isn't stored again, so it's
+// safe to repeat an add whose outcome isn't known.
+pub fn Store.add(take self, take records: List<Record>) -> Size {
+  var arrivals = Map<Bucket, List<Record>>()
+  for record in take records {
+    arrivals.get_or_insert(@catalog.home_of(record), []).push(record)
+  }
+
+  var added = 0
+  for bucket, arriving in take arrivals {
+    var held = @read_bucket(bucket)
+    size_before = held.size
+    held.append(arriving)
+    held.sort()
+    held.dedup()
+    added += held.size - size_before
+    @write_bucket(bucket, held)
+  }
+
+  @catalog.record_count += added
+  @commit()
+  added
+}
+
+fn Store.read_bucket(self, bucket: Bucket) -> List<Record> {
+  contents = @chains.read(bucket + 1)
+  if contents.is_empty() { return [] }
+  if bytes.try_decode<SavedBucket>(contents) is some(saved)
+      and saved.records.all(record => record.size == @catalog.columns.size) {
+    return saved.records
+  }
+
+  fail Damaged { what: "bucket {bucket} can't be read" }
+}
+
+fn Store.write_bucket(edit self, bucket: Bucket, take records: List<Record>) {
+  @chains.write(
+    bucket + 1,
+    if records.is_empty() { [] } else { bytes.encode(SavedBucket { records }) },
+  )
+}
+
+fn Store.commit(take self) {
+  @chains.write(catalog_chain, bytes.encode(@catalog))
+  @chains.commit()
+}
