@@ -14,6 +14,10 @@ type Command =
   | create(store: cli.File, attributes: List<Text>, Create)
   | add(store: cli.File, csv: cli.File?)  // add the records in a CSV file, or on standard input
   | search(store: cli.File, terms: List<Text>)  // print the records that have every NAME=VALUE
+  | remove(store: cli.File, terms: Terms)  // remove the records that have every NAME=VALUE
+  | check(store: cli.File)  // read the whole store, and report any damage
+
+type Terms = List<Text> where it.size > 0  // A forgotten term mustn't empty the store.
 
 data Create {
   fields: List<Text>,  // a column that's stored, but has no part in the address
@@ -40,6 +44,8 @@ fn run(command: Command) {
     :create(folder, attributes, options) => create(folder.path(), attributes, options.fields)
     :add(folder, file) => add(folder.path(), file?.path())
     :search(folder, terms) => search(folder.path(), terms)
+    :remove(folder, terms) => remove(folder.path(), terms)
+    :check(folder) => check(folder.path())
   }
 }
 
@@ -57,7 +63,7 @@ fn add(folder: Path, file: Path?) {
   offered = records.size
   added = opened.add(records)
   repeats = if added < offered { ", and skipped {offered - added} already there" } else { "" }
-  Console.print("added {added.with_noun("record", "records")}{repeats}")
+  Console.print("added {records_text(added)}{repeats}")
 }
 
 fn search(folder: Path, terms: [Text]) {
@@ -69,10 +75,26 @@ fn search(folder: Path, terms: [Text]) {
   found.records.sort()
   io.with_stdout(print => print(sheet.text_of(catalog.columns, found.records)))
   io.print_error(
-    "found {found.records.size.with_noun("record", "records")}, "
+    "found {records_text(found.records.size)}, "
       + "reading {found.buckets_read} of {catalog.bucket_count()} buckets"
   )
 }
+
+fn remove(folder: Path, terms: [Text]) {
+  opened = Store.open(folder, :writing)
+  query = Query.parse(opened.catalog.columns, as_typed(terms))
+  Console.print("removed {records_text(opened.remove(query))}")
+}
+
+fn check(folder: Path) {
+  opened = Store.open(folder, :reading)
+  fullest = opened.check()
+  Console.print(
+    "sound: {records_text(opened.catalog.record_count)}, and {fullest} in the fullest bucket"
+  )
+}
+
+fn records_text(count: Size) -> Text { count.with_noun("record", "records") }
 
 // Arguments arrive with some bytes escaped, which would keep them from matching a stored value.
 fn as_typed(arguments: [Text]) -> List<Text> {

@@ -1,5 +1,7 @@
 // These tests run the real main on a simulated machine.
-import server/scenarios { CommandResult, check_all_or_nothing, check_concurrent, run_command }
+import server/scenarios {
+  CommandResult, check_all_or_nothing, check_concurrent, read_file_bytes, run_command, write_file,
+}
 
 const header = "photographer,country,year,title\n"
 
@@ -59,6 +61,32 @@ test "one bad row keeps every row out" with scenarios {
   })
 }
 
+test "remove needs a term, and takes only what matches" with scenarios {
+  with_store(() => {
+    expect run_command("remove s").exit_code == 2
+    expect run_command("remove s country=Mali year=1956").stdout == "removed 2 records\n"
+    expect run_command("search s country=Mali").stdout == "{header}Sidibe,Mali,1963,Christmas Eve\n"
+    expect run_command("check s").stdout.starts_with("sound: 3 records")
+  })
+}
+
+test "damage to any page is reported, and no records are printed" with scenarios {
+  with_store(() => {
+    var pages = read_file_bytes("s/pages") else panic("the store was made")
+    for number in 0..18 {
+      pages[number * 4096 + 12] ^= 1
+      write_file("s/pages", pages)
+      message = "attrhash: the store is damaged: page {number} fails its checksum\n"
+      expect run_command("search s") == CommandResult { exit_code: 3, stderr: message }
+      expect run_command("check s") == CommandResult { exit_code: 3, stderr: message }
+      pages[number * 4096 + 12] ^= 1
+    }
+
+    write_file("s/pages", pages[..pages.size - 1])
+    expect run_command("search s").stderr == "attrhash: the store is damaged: page 17 is missing\n"
+  })
+}
+
 test "mistakes are explained" with scenarios {
   with_store(() => {
     expect run_command(create_command) == refusal("s isn't empty")
@@ -79,11 +107,19 @@ test "whatever fails, a store is made whole or not at all" with scenarios {
 }
 
 test "whatever fails, an add stores every record or none" with scenarios {
-  with_store(() => check_all_or_nothing("add s more.csv", reads: ["search s"]))
+  with_store(() => check_all_or_nothing("add s more.csv", reads: ["search s", "check s"]))
+}
+
+test "whatever fails, a remove takes every match or none" with scenarios {
+  with_store(() => {
+    expect run_command("add s more.csv").exit_code == 0
+    check_all_or_nothing("remove s country=Mali", reads: ["search s", "check s"])
+  })
 }
 
 table Concurrent | arguments: Str {
   add            | "add s more.csv"
+  remove         | "remove s photographer=Keita"
   search         | "search s country=Mali"
 }
 

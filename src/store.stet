@@ -70,6 +70,53 @@ pub fn Store.add(take self, take records: List<Record>) -> Size {
   added
 }
 
+// Removes the matching records, and returns how many there were.
+pub fn Store.remove(take self, query: Query) -> Size {
+  require query.values.size == @catalog.columns.size
+
+  var removed = 0
+  for bucket in @catalog.buckets_for(query) {
+    var held = @read_bucket(bucket)
+    size_before = held.size
+    held.retain(record => not query.matches(record))
+    removed += size_before - held.size
+    @write_bucket(bucket, held)
+  }
+
+  @catalog.record_count = Size.of(@catalog.record_count - removed)
+    else fail Damaged { what: "there are more records than the catalog counts" }
+  @commit()
+  removed
+}
+
+// Fails unless every page is sound, and every record is in its own bucket, once. Returns the number
+// of records in the fullest bucket.
+pub fn Store.check(self) -> Size {
+  @chains.check()
+  var total = 0, fullest = 0
+  for bucket in 0..@catalog.bucket_count() {
+    records = @read_bucket(bucket)
+    if records.any(record => @catalog.home_of(record) != bucket) {
+      fail Damaged { what: "bucket {bucket} has a record that belongs in another" }
+    }
+
+    if Set.of(records).size < records.size {
+      fail Damaged { what: "bucket {bucket} has a record twice" }
+    }
+
+    total += records.size
+    fullest = max(fullest, records.size)
+  }
+
+  if total != @catalog.record_count {
+    fail Damaged {
+      what: "the catalog counts {@catalog.record_count} records, and there are {total}",
+    }
+  }
+
+  fullest
+}
+
 fn Store.read_bucket(self, bucket: Bucket) -> List<Record> {
   contents = @chains.read(bucket + 1)
   if contents.is_empty() { return [] }

@@ -37,3 +37,32 @@ test "a bucket, and even a record, can be longer than a page" {
   expect add(records) == 5
   expect search(["country=Peru"]).records == records
 }
+
+test "remove takes the records that match, and no others" {
+  create_store()
+  _ = add([["Peru", "1971", "Lima"], ["Peru", "1971", "Cusco"], ["Mali", "1980", "Lima"]])
+  opened = Store.open("store", :writing)
+  expect opened.remove(Query { values: [none, none, "Lima"] }) == 2
+  expect search([]).records == [["Peru", "1971", "Cusco"]]
+  expect Store.open("store", :reading).check() == 1
+}
+
+test "check finds a record that's lost, doubled or in the wrong bucket" {
+  create_store()
+  record: Record = ["Peru", "1971", "Lima"]
+  _ = add([record])
+  var opened = Store.open("store", :writing)
+  home = opened.catalog.home_of(record)
+
+  opened.write_bucket(home, [record, record])
+  expect opened.check() fails Damaged { what: "bucket {home} has a record twice" }
+  opened.write_bucket(home, [])
+  expect opened.check() fails Damaged { what: "the catalog counts 1 records, and there are 0" }
+  opened.write_bucket(home ^ 1, [record])
+  expect opened.check() fails Damaged {
+    what: "bucket {home ^ 1} has a record that belongs in another",
+  }
+
+  opened.write_bucket(home ^ 1, [["Peru"]])
+  expect opened.check() fails Damaged { what: "bucket {home ^ 1} can't be read" }
+}
