@@ -1,7 +1,7 @@
 // What a store knows about itself, and so which bucket each record belongs in.
 import bytes { Bytes }
 import xxh
-import ./layout { Bucket, Layout, address_is_read, max_bits }
+import ./layout { Attribute, Bucket, Layout, address_is_read, max_bits }
 import ./problem { Refused }
 import ./query { Query }
 
@@ -54,6 +54,27 @@ pub fn Catalog.buckets_for(self, query: Query) -> List<Bucket> {
   }
 
   @layout.buckets(@known_to(query))
+}
+
+// The attributes that a search names.
+pub fn Catalog.named_by(self, query: Query) -> List<Attribute> {
+  require query.values.size == @columns.size
+  claim every attribute in 0..@layout.attribute_count {
+    result.has(attribute) == (query.values[attribute] is not none)
+  }
+
+  var named = List<Attribute>()
+  for attribute in 0..@layout.attribute_count {
+    if query.values[attribute] is not none { named.push(attribute) }
+  }
+
+  named
+}
+
+// The reads that the tally charges a search with are the buckets that it really reads.
+pub proof fn reads_are_counted_truly(catalog: Catalog, query: Query) {
+  require query.values.size == catalog.columns.size
+  claim catalog.buckets_for(query).size == catalog.layout.reads(catalog.named_by(query))
 }
 
 // No record that matches a search belongs in a bucket that the search leaves out.

@@ -128,6 +128,13 @@ pub fn Layout.buckets(self, known: [u32?]) -> List<Bucket> {
   buckets
 }
 
+// How many buckets a search reads if it names these attributes.
+pub fn Layout.reads(self, named: [Attribute]) -> Int {
+  claim 1 <= result <= 1 << max_bits
+
+  1 << @owners.count(owner => not named.has(owner))
+}
+
 // Whether a search knows only hashes that a record has.
 pub spec fn agrees(known: [u32?], hashes: [u32]) -> Bool {
   known.size == hashes.size

@@ -5,8 +5,10 @@ import system
 import ./catalog { Catalog }
 import ./problem { Damaged, Refused }
 import ./query { Query }
+import ./report
 import ./sheet
 import ./store { Store }
+import ./tally
 
 // Keeps records in a hash file whose addresses mix bits from several attributes.
 type Command =
@@ -15,6 +17,7 @@ type Command =
   | add(store: cli.File, csv: cli.File?)  // add the records in a CSV file, or on standard input
   | search(store: cli.File, terms: List<Text>)  // print the records that have every NAME=VALUE
   | remove(store: cli.File, terms: Terms)  // remove the records that have every NAME=VALUE
+  | status(store: cli.File)  // show the bits, the tally and the expected reads
   | check(store: cli.File)  // read the whole store, and report any damage
 
 type Terms = List<Text> where it.size > 0  // A forgotten term mustn't empty the store.
@@ -30,9 +33,9 @@ fn main() -> u8 {
   command = cli.read<Command>("attrhash") catch e { return cli.report(e) }
   run(command) catch e {
     return match e {
-      Refused(refused) => report(2, refused.why)
-      Damaged(damaged) => report(3, "the store is damaged: {damaged.what}")
-      io.Error(failure) => report(1, "{failure.unquoted()}")
+      Refused(refused) => complain(2, refused.why)
+      Damaged(damaged) => complain(3, "the store is damaged: {damaged.what}")
+      io.Error(failure) => complain(1, "{failure.unquoted()}")
     }
   }
 
@@ -45,6 +48,7 @@ fn run(command: Command) {
     :add(folder, file) => add(folder.path(), file?.path())
     :search(folder, terms) => search(folder.path(), terms)
     :remove(folder, terms) => remove(folder.path(), terms)
+    :status(folder) => status(folder.path())
     :check(folder) => check(folder.path())
   }
 }
@@ -63,19 +67,30 @@ fn add(folder: Path, file: Path?) {
   offered = records.size
   added = opened.add(records)
   repeats = if added < offered { ", and skipped {offered - added} already there" } else { "" }
-  Console.print("added {records_text(added)}{repeats}")
+  Console.print("added {report.records(added)}{repeats}")
 }
 
 fn search(folder: Path, terms: [Text]) {
   opened = Store.open(folder, :reading)
   catalog = copy opened.catalog
-  var found = opened.search(Query.parse(catalog.columns, as_typed(terms)))
+  query = Query.parse(catalog.columns, as_typed(terms))
+  var found = opened.search(query)
   _ = take opened  // A slow reader of the output mustn't keep writers waiting.
+
+  // The answer is still right if the tally can't be saved, as on a full or read-only disk.
+  tally.save_search(folder, catalog.attributes().size, catalog.named_by(query)) catch e {
+    why = match e {
+      Damaged(damaged) => damaged.what
+      io.Error(failure) => "{failure.unquoted()}"
+    }
+
+    io.print_error("attrhash: this search wasn't recorded: {why}")
+  }
 
   found.records.sort()
   io.with_stdout(print => print(sheet.text_of(catalog.columns, found.records)))
   io.print_error(
-    "found {records_text(found.records.size)}, "
+    "found {report.records(found.records.size)}, "
       + "reading {found.buckets_read} of {catalog.bucket_count()} buckets"
   )
 }
@@ -83,18 +98,24 @@ fn search(folder: Path, terms: [Text]) {
 fn remove(folder: Path, terms: [Text]) {
   opened = Store.open(folder, :writing)
   query = Query.parse(opened.catalog.columns, as_typed(terms))
-  Console.print("removed {records_text(opened.remove(query))}")
+  Console.print("removed {report.records(opened.remove(query))}")
 }
 
 fn check(folder: Path) {
   opened = Store.open(folder, :reading)
   fullest = opened.check()
   Console.print(
-    "sound: {records_text(opened.catalog.record_count)}, and {fullest} in the fullest bucket"
+    "sound: {report.records(opened.catalog.record_count)}, and {fullest} in the fullest bucket"
   )
 }
 
-fn records_text(count: Size) -> Text { count.with_noun("record", "records") }
+fn status(folder: Path) {
+  opened = Store.open(folder, :reading)
+  catalog = opened.catalog
+  for line in report.status(catalog, tally.load(folder, catalog.attributes().size)) {
+    Console.print(line)
+  }
+}
 
 // Arguments arrive with some bytes escaped, which would keep them from matching a stored value.
 fn as_typed(arguments: [Text]) -> List<Text> {
@@ -103,6 +124,6 @@ fn as_typed(arguments: [Text]) -> List<Text> {
   })
 }
 
-fn report(exit_code: u8, message: Str) -> u8 {
+fn complain(exit_code: u8, message: Str) -> u8 {
   io.report(exit_code, "attrhash: {system.unquoted_line(message)}")
 }

@@ -87,6 +87,38 @@ test "damage to any page is reported, and no records are printed" with scenarios
   })
 }
 
+test "status shows the tally, and the reads to expect from it" with scenarios {
+  with_store(() => {
+    start = "5 records in 16 buckets\nbits: photographer=2 country=1 year=1\n"
+    expect run_command("status s").stdout == "{start}no searches are recorded\n"
+    for terms in [
+      "year=1956 photographer=Keita",
+      "country=Mali",
+      "country=Chad title=A",
+      "title=B",
+    ] {
+      expect run_command("search s {terms}").exit_code == 0
+    }
+
+    expect run_command("status s").stdout == start + """
+      2 searches by country: 8 buckets each
+      1 search by photographer and year: 2 buckets each
+      expected reads: 6.00 buckets a search
+
+      """
+  })
+}
+
+test "a search still answers when the tally is damaged" with scenarios {
+  with_store(() => {
+    write_file("s/tally", "scribble")
+    outcome = run_command("search s year=1931")
+    expect outcome.exit_code == 0 and outcome.stdout == "{header}Chambi,Peru,1931,Organist\n"
+    expect outcome.stderr.starts_with("attrhash: this search wasn't recorded: the file tally")
+    expect run_command("status s").exit_code == 3
+  })
+}
+
 test "mistakes are explained" with scenarios {
   with_store(() => {
     expect run_command(create_command) == refusal("s isn't empty")
@@ -127,5 +159,7 @@ test "two commands at once act as if one ran after the other" (
   first: Concurrent,
   second: Concurrent,
 ) with scenarios {
-  with_store(() => check_concurrent(first.arguments, second.arguments, reads: ["search s"]))
+  with_store(() => check_concurrent(first.arguments, second.arguments, reads: [
+    "search s", "status s",
+  ]))
 }

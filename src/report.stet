@@ -1,0 +1,42 @@
+// Describes a store and its searches for people.
+import ./catalog { Catalog }
+import ./layout { Layout }
+import ./tally { Tally }
+
+pub fn status(catalog: Catalog, tally: Tally) -> List<Text> {
+  layout = catalog.layout
+  var lines: List<Text> = [
+    "{records(catalog.record_count)} in {catalog.bucket_count()} buckets",
+    "bits: {shares(catalog, layout)}",
+  ]
+
+  for (named, count) in tally.habits() {
+    names = named.map(attribute => copy catalog.columns[attribute]).join(" and ")
+    lines.push(
+      "{count.with_noun("search", "searches")} by {names}: {buckets(layout.reads(named))} each"
+    )
+  }
+
+  lines.push(expected_reads(tally, layout))
+  lines
+}
+
+pub fn records(count: Size) -> Text { count.with_noun("record", "records") }
+
+fn buckets(count: Int) -> Text { count.with_noun("bucket", "buckets") }
+
+fn shares(catalog: Catalog, layout: Layout) -> Text {
+  names = catalog.attributes()
+  List.filled_by(names.size, at => "{names[at]}={layout.share_of(at)}").join(" ")
+}
+
+fn expected_reads(tally: Tally, layout: Layout) -> Text {
+  if tally.searches.is_empty() { return "no searches are recorded" }
+  "expected reads: {average_reads(tally, layout)} buckets a search"
+}
+
+fn average_reads(tally: Tally, layout: Layout) -> Text {
+  require not tally.searches.is_empty()
+
+  (F64(tally.reads(layout)) / F64(tally.searches.size)).to_fixed(2)
+}

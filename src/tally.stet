@@ -1,0 +1,57 @@
+// Which attributes the latest searches named. It has a file of its own, so that searches can share
+// the pages and never write to them.
+import bytes { Bytes }
+import io
+import ./layout { Attribute, Layout }
+import ./problem { Damaged }
+
+pub const remembered_searches = 1000
+
+pub type Named = List<Attribute>  // The attributes that one search named, in rising order.
+
+pub data Tally { searches: List<Named> = [] }  // The oldest is first.
+  where searches.size <= remembered_searches
+
+pub Tally is Bytes { is_saved = true }
+
+pub fn Tally.record(edit self, take named: Named) {
+  if @searches.size == remembered_searches { _ = @searches.remove(0) }
+  @searches.push(named)
+}
+
+// How many buckets all the recorded searches would read, with this layout.
+pub fn Tally.reads(self, layout: Layout) -> Int { @searches.sum(named => layout.reads(named)) }
+
+// Each kind of search and how often it was made, with the commonest first.
+pub fn Tally.habits(self) -> List<(Named, Int)> {
+  var counts = Map<Named, Int>()
+  for named in @searches { counts.increment(named) }
+  counts
+    .map((named, count) => (copy named, count))
+    .sorted_by(((named, count)) => (-count, named[..]))
+}
+
+pub fn load(folder: Path, attribute_count: Size) -> Tally {
+  saved = io.read("{folder}/tally") catch io.Error { reason: :missing, .. } { return Tally {} }
+  decode(saved, attribute_count)
+}
+
+// A search that names no attribute reads every bucket whatever the layout, so it isn't recorded,
+// and doesn't push out one that matters.
+pub fn save_search(folder: Path, attribute_count: Size, named: Named) {
+  if named.is_empty() { return }
+  io.update("{folder}/tally", contents => {
+    var tally = if contents is some(saved) { decode(saved, attribute_count) } else { Tally {} }
+    tally.record(named)
+    bytes.encode(tally)
+  })
+}
+
+fn decode(saved: [u8], attribute_count: Size) -> Tally {
+  if bytes.try_decode<Tally>(saved) is some(tally)
+      and tally.searches.all(named => named.all(attribute => attribute < attribute_count)) {
+    return tally
+  }
+
+  fail Damaged { what: "the file tally can't be read. Remove it to start a new one" }
+}

@@ -1,0 +1,18 @@
+test "old searches give way to new ones" {
+  var tally = Tally {}
+  for _ in 0..1000 { tally.record([0]) }
+  for _ in 0..600 { tally.record([1, 2]) }
+  expect tally.habits() == [([1, 2], 600), ([0], 400)]
+}
+
+test "a search reads twice the buckets for each bit that it doesn't know" {
+  layout = Layout.of_shares([3, 2, 1]) else panic("the shares are valid")
+  expect Tally { searches: [[0], [0], [1, 2], [0, 1, 2]] }.reads(layout) == 8 + 8 + 8 + 1
+  expect Tally {}.reads(layout) == 0
+}
+
+test "a tally of another store's attributes is damaged" {
+  saved = bytes.encode(Tally { searches: [[0, 2]] })
+  expect decode(saved, 3).searches == [[0, 2]]
+  expect decode(saved, 2) fails Damaged { .. }
+}
