@@ -1,13 +1,14 @@
 // What a store knows about itself, and so which bucket each record belongs in.
 import bytes { Bytes }
 import xxh
-import ./layout { Attribute, Bucket, Layout, address_is_read, max_bits }
+import ./layout { Attribute, Bucket, Layout, max_bits }
+import ./placement { Placement, home_is_read }
 import ./problem { Refused }
 import ./query { Query }
 
 // The first columns are the attributes. The rest are stored, but have no part in the address.
-pub data Catalog { columns: List<Text>, layout: Layout, record_count: Size = 0 }
-  where layout.attribute_count <= columns.size
+pub data Catalog { columns: List<Text>, placement: Placement, record_count: Size = 0 }
+  where placement.layout.attribute_count <= columns.size
 
 pub Catalog is Bytes { is_saved = true }
 
@@ -33,18 +34,20 @@ pub fn Catalog.parse(attributes: [Text], fields: [Text]) -> Catalog {
   layout = Layout.of_shares(shares)
     else fail Refused { why: "each attribute needs at least 1 bit, and they can share {max_bits}" }
 
-  Catalog { columns, layout }
+  Catalog { columns, placement: Placement.settled(layout) }
 }
 
-pub fn Catalog.attributes(self) -> [Text] { @columns[..@layout.attribute_count] }
+pub fn Catalog.attribute_count(self) -> Size { @placement.layout.attribute_count }
 
-pub fn Catalog.bucket_count(self) -> Bucket { @layout.bucket_count() }
+pub fn Catalog.attributes(self) -> [Text] { @columns[..@attribute_count()] }
+
+pub fn Catalog.bucket_count(self) -> Bucket { @placement.layout.bucket_count() }
 
 // The one bucket that a record belongs in.
 pub fn Catalog.home_of(self, record: [Text]) -> Bucket {
   require record.size == @columns.size
 
-  @layout.address(@hashes_of(record))
+  @placement.home(@hashes_of(record))
 }
 
 pub fn Catalog.buckets_for(self, query: Query) -> List<Bucket> {
@@ -53,28 +56,28 @@ pub fn Catalog.buckets_for(self, query: Query) -> List<Bucket> {
     every j in 0..i { result[j] != result[i] }
   }
 
-  @layout.buckets(@known_to(query))
+  @placement.buckets(@known_to(query))
 }
 
 // The attributes that a search names.
 pub fn Catalog.named_by(self, query: Query) -> List<Attribute> {
   require query.values.size == @columns.size
-  claim every attribute in 0..@layout.attribute_count {
+  claim every attribute in 0..@attribute_count() {
     result.has(attribute) == (query.values[attribute] is not none)
   }
 
   var named = List<Attribute>()
-  for attribute in 0..@layout.attribute_count {
+  for attribute in 0..@attribute_count() {
     if query.values[attribute] is not none { named.push(attribute) }
   }
 
   named
 }
 
-// The reads that the tally charges a search with are the buckets that it really reads.
+// Between reshuffles, the tally charges a search with just as many reads as it really makes.
 pub proof fn reads_are_counted_truly(catalog: Catalog, query: Query) {
-  require query.values.size == catalog.columns.size
-  claim catalog.buckets_for(query).size == catalog.layout.reads(catalog.named_by(query))
+  require query.values.size == catalog.columns.size, catalog.placement.reshuffle is none
+  claim catalog.buckets_for(query).size == catalog.placement.layout.reads(catalog.named_by(query))
 }
 
 // No record that matches a search belongs in a bucket that the search leaves out.
@@ -83,25 +86,25 @@ pub proof fn no_match_is_missed(catalog: Catalog, query: Query, record: List<Tex
   require query.matches(record)
   claim catalog.buckets_for(query).has(catalog.home_of(record))
 
-  address_is_read(catalog.layout, catalog.known_to(query), catalog.hashes_of(record))
+  home_is_read(catalog.placement, catalog.known_to(query), catalog.hashes_of(record))
 }
 
 pub fn Catalog.hashes_of(self, record: [Text]) -> List<u32> {
   require record.size == @columns.size
-  claim result.size == @layout.attribute_count
+  claim result.size == @attribute_count()
   claim every i in 0..result.size { result[i] == hash(record[i]) }
 
-  record[..@attributes().size].map(value => hash(value))
+  record[..@attribute_count()].map(value => hash(value))
 }
 
 fn Catalog.known_to(self, query: Query) -> List<u32?> {
   require query.values.size == @columns.size
-  claim result.size == @layout.attribute_count
+  claim result.size == @attribute_count()
   claim every i in 0..result.size {
     if query.values[i] is some(value) { result[i] == hash(value) } else { result[i] is none }
   }
 
-  query.values[..@attributes().size].map(value => value.map(text => hash(text)))
+  query.values[..@attribute_count()].map(value => value.map(text => hash(text)))
 }
 
 // This is part of the file format: with another hash, no saved record would be found.

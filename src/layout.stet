@@ -36,6 +36,26 @@ pub fn Layout.share_of(self, attribute: Attribute) -> Size {
   @owners.count(owner => owner == attribute)
 }
 
+// The layout in which `taker` owns the bit at `slot`. Returns none if it does already, or if that's
+// its owner's last bit.
+pub fn Layout.handing_over(self, slot: Slot, taker: Attribute) -> Layout? {
+  require slot < @owners.size, taker < @attribute_count
+  claim (result is none) == (@owners[slot] == taker or @share_of(@owners[slot]) == 1)
+  claim if result is some(next) { @differs_only_at(next, slot) and next.owners[slot] == taker }
+
+  if @owners[slot] == taker or @share_of(@owners[slot]) == 1 { return none }
+  var owners = copy @owners
+  owners[slot] = taker
+  Layout { attribute_count: @attribute_count, owners }
+}
+
+pub fn Layout.differs_only_at(self, other: Layout, slot: Slot) -> Bool {
+  @attribute_count == other.attribute_count
+    and slot < @owners.size
+    and @owners.size == other.owners.size
+    and every at in 0..@owners.size { at == slot or @owners[at] == other.owners[at] }
+}
+
 pub fn bit_at(word: u32, slot: Slot) -> Bool { ((word >> slot) & 1) == 1 }
 
 // The address of a record whose attributes have these hashes.

@@ -26,3 +26,10 @@ test "each unknown bit doubles the buckets to read" {
   expect layout.buckets([none, 0b111, none]) == [0b010, 0b011, 0b110, 0b111]
   expect layout.buckets([none, none, none]).size == 8
 }
+
+test "a bit can change hands, unless it's its owner's last" {
+  layout = layout_of([2, 1])
+  expect layout.handing_over(0, 1)?.owners == [1, 0, 1]
+  expect layout.handing_over(0, 0) is none
+  expect layout.handing_over(2, 0) is none
+}

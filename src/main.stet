@@ -78,7 +78,7 @@ fn search(folder: Path, terms: [Text]) {
   _ = take opened  // A slow reader of the output mustn't keep writers waiting.
 
   // The answer is still right if the tally can't be saved, as on a full or read-only disk.
-  tally.save_search(folder, catalog.attributes().size, catalog.named_by(query)) catch e {
+  tally.save_search(folder, catalog.attribute_count(), catalog.named_by(query)) catch e {
     why = match e {
       Damaged(damaged) => damaged.what
       io.Error(failure) => "{failure.unquoted()}"
@@ -112,7 +112,7 @@ fn check(folder: Path) {
 fn status(folder: Path) {
   opened = Store.open(folder, :reading)
   catalog = opened.catalog
-  for line in report.status(catalog, tally.load(folder, catalog.attributes().size)) {
+  for line in report.status(catalog, tally.load(folder, catalog.attribute_count())) {
     Console.print(line)
   }
 }

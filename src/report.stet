@@ -4,7 +4,7 @@ import ./layout { Layout }
 import ./tally { Tally }
 
 pub fn status(catalog: Catalog, tally: Tally) -> List<Text> {
-  layout = catalog.layout
+  layout = catalog.placement.layout
   var lines: List<Text> = [
     "{records(catalog.record_count)} in {catalog.bucket_count()} buckets",
     "bits: {shares(catalog, layout)}",

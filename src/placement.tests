@@ -1,0 +1,28 @@
+// Attribute 0 owns bits 0 and 1, and is about to give bit 1 to attribute 1, which owns bit 2.
+fn started() -> Placement {
+  layout = Layout.of_shares([2, 1]) else panic("the shares are valid")
+  target = layout.handing_over(1, 1) else panic("attribute 0 has a bit to spare")
+  Placement.settled(layout).starting(target, 1)
+}
+
+test "a reshuffle takes each pair once, and ends on the new layout" {
+  var placement = started(), pairs = List<(Bucket, Bucket)>()
+  while placement.next_pair() is some(pair) {
+    pairs.push(pair)
+    placement = placement.advanced()
+  }
+
+  expect pairs == [(0b000, 0b010), (0b001, 0b011), (0b100, 0b110), (0b101, 0b111)]
+  expect placement.layout.owners == [0, 1, 1]
+}
+
+test "a record changes home when its pair is done" {
+  hashes: List<u32> = [0b001, 0b010]
+  expect started().advanced().home(hashes) == 0b001
+  expect started().advanced().advanced().home(hashes) == 0b011
+}
+
+test "halfway, a search uses the new layout for the pairs that are done" {
+  expect started().buckets([0b001, none]) == [0b001, 0b101]
+  expect started().advanced().advanced().buckets([0b001, none]) == [0b001, 0b011, 0b101]
+}
