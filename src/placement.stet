@@ -19,7 +19,7 @@ pub Placement is Bytes
 pub fn Placement.settled(take layout: Layout) -> Placement { Placement { layout } }
 
 // Starts a reshuffle, which has yet to move any record.
-pub fn Placement.starting(self, take target: Layout, slot: Slot) -> Placement {
+pub fn Placement.starting(take self, take target: Layout, slot: Slot) -> Placement {
   require @reshuffle is none, @layout.differs_only_at(target, slot)
 
   Placement { layout: @layout, reshuffle: Reshuffle { target, slot } }
@@ -69,10 +69,10 @@ pub fn Placement.next_pair(self) -> (Bucket, Bucket)? {
 }
 
 // The placement once the next pair has been dealt again. After the last, the reshuffle is over.
-pub fn Placement.advanced(self) -> Placement {
+pub fn Placement.advanced(take self) -> Placement {
   require @reshuffle is not none
 
-  under_way = @reshuffle else panic("a reshuffle is under way")
+  under_way = take @reshuffle else panic("a reshuffle is under way")
   pairs_done = under_way.pairs_done + 1
   if pairs_done == @layout.bucket_count() / 2 { return Placement.settled(under_way.target) }
   Placement { layout: @layout, reshuffle: Reshuffle { ..under_way, pairs_done } }

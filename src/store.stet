@@ -2,7 +2,7 @@
 import bytes { Bytes }
 import ./catalog { Catalog }
 import ./chains { Chain, Chains }
-import ./layout { Bucket }
+import ./layout { Bucket, Layout, Slot }
 import ./page_file { Access }
 import ./problem { Damaged }
 import ./query { Query, Record }
@@ -87,6 +87,58 @@ pub fn Store.remove(take self, query: Query) -> Size {
     else fail Damaged { what: "there are more records than the catalog counts" }
   @commit()
   removed
+}
+
+// Starts to move to a layout in which the bit at `slot` has another owner.
+pub fn Store.start_reshuffle(take self, take target: Layout, slot: Slot) {
+  @catalog.placement = @catalog.placement.starting(target, slot)
+  @commit()
+}
+
+// Deals up to this many pairs of buckets again. Their records and the reshuffle's progress are
+// committed together, so no run ever sees one without the other.
+pub fn Store.reshuffle(take self, pairs: Size) {
+  for _ in 0..pairs {
+    (low, high) = @catalog.placement.next_pair() else break
+    records = @read_bucket(low) + @read_bucket(high)
+    @catalog.placement = @catalog.placement.advanced()
+    (low_records, high_records) = deal(@catalog, records, low, high)
+    @write_bucket(low, low_records)
+    @write_bucket(high, high_records)
+  }
+
+  @commit()
+}
+
+// Shares the records of a pair of buckets between the two.
+fn deal(
+  catalog: Catalog,
+  take records: List<Record>,
+  low: Bucket,
+  high: Bucket,
+) -> (List<Record>, List<Record>) {
+  claim if succeeds { is_permutation(result.0 + result.1, old records) }
+  claim if succeeds {
+    every record in result.0 { catalog.home_of(record) == low }
+  }
+
+  claim if succeeds {
+    every record in result.1 { catalog.home_of(record) == high }
+  }
+
+  var low_records = List<Record>(), high_records = List<Record>()
+  for record in take records {
+    home = catalog.home_of(record)
+    if home == low {
+      low_records.push(record)
+    } else if home == high {
+      high_records.push(record)
+    } else {
+      fail Damaged { what: "bucket {low} or {high} has a record that belongs in another" }
+    }
+  }
+
+  (low_records, high_records)
 }
 
 // Fails unless every page is sound, and every record is in its own bucket, once. Returns the number

@@ -66,3 +66,94 @@ test "check finds a record that's lost, doubled or in the wrong bucket" {
   opened.write_bucket(home ^ 1, [["Peru"]])
   expect opened.check() fails Damaged { what: "bucket {home ^ 1} can't be read" }
 }
+
+// With so few values, generated records and searches often meet. Long titles overflow their pages.
+type Value = Int where 0 <= it < 5
+data Picture { country: Value, year: Value, title: Value }
+data Wanted { country: Value?, year: Value?, title: Value? }
+type SmallSlot = Int where 0 <= it < 4
+type FewPairs = Int where 1 <= it <= 5
+
+type Step =
+  | add(List<Picture>)
+  | remove(Wanted)
+  | search(Wanted)
+  | reshuffle(SmallSlot, FewPairs)  // Goes on with the one that's under way, if there is one.
+
+fn title_text(title: Value) -> Text { "t".repeat(title * 700) }
+
+fn Picture.record(self) -> Record { ["{@country}", "{@year}", title_text(@title)] }
+
+fn Wanted.query(self) -> Query {
+  Query {
+    values: [@country.map(n => "{n}"), @year.map(n => "{n}"), @title.map(n => title_text(n))],
+  }
+}
+
+fn Wanted.covers(self, picture: Picture) -> Bool {
+  (@country is none or @country == picture.country)
+    and (@year is none or @year == picture.year)
+    and (@title is none or @title == picture.title)
+}
+
+fn reshuffle_some(slot: Slot, pairs: Size) {
+  opened = Store.open("store", :writing)
+  layout = copy opened.catalog.placement.layout
+  if opened.catalog.placement.reshuffle is none
+      and layout.handing_over(slot, 1 - layout.owners[slot]) is some(target) {
+    opened.start_reshuffle(target, slot)
+  } else {
+    _ = take opened
+  }
+
+  Store.open("store", :writing).reshuffle(pairs)
+}
+
+fn expect_search(wanted: Wanted, model: Set<Picture>) {
+  expected = model.filter(picture => wanted.covers(picture)).map(picture => picture.record())
+  expect Store.open("store", :reading).search(wanted.query()).records.sorted() == expected.sorted()
+}
+
+test "the store agrees with a plain set, through any reshuffles" (steps: List<Step>) {
+  create("store", Catalog.parse(["country=2", "year=2"], ["title"]))
+  var model = Set<Picture>()
+  for step in steps {
+    match step {
+      :add(pictures) => {
+        size_before = model.size
+        model.extend(pictures)
+        expect add(pictures.map(picture => picture.record())) == model.size - size_before
+      }
+      :remove(wanted) => {
+        expect Store.open("store", :writing).remove(wanted.query())
+          == model.count(picture => wanted.covers(picture))
+        model.retain(picture => not wanted.covers(picture))
+      }
+      :search(wanted) => expect_search(wanted, model)
+      :reshuffle(slot, pairs) => reshuffle_some(slot, pairs)
+    }
+
+    _ = Store.open("store", :reading).check()
+  }
+
+  expect_search(Wanted { country: none, year: none, title: none }, model)
+}
+
+test "every search is exact after each pair of a reshuffle, whichever bit moves" {
+  create("store", Catalog.parse(["country=2", "year=2"], ["title"]))
+  pictures = List.filled_by(25, n => Picture { country: n / 5, year: n % 5, title: n % 3 })
+  _ = add(pictures.map(picture => picture.record()))
+  slot = each(0..4)
+  choices: List<Value?> = [none, 0, 1, 2, 3, 4]
+  for _ in 0..8 {
+    reshuffle_some(slot, 1)
+    for country in choices {
+      for year in choices {
+        expect_search(Wanted { country, year, title: none }, Set.of(pictures))
+      }
+    }
+  }
+
+  opened = Store.open("store", :reading)
+  expect opened.catalog.placement.layout.share_of(0) == if slot < 2 { 1 } else { 3 }
+}
