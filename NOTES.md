@@ -5,8 +5,8 @@
   every attribute", so here it may not, even if nobody searches by it.
 - **Should a bit move when that saves bucket reads but no work?** Counted in buckets, the best
   layout for searches by orientation gives it nearly every bit, and so piles the whole file into
-  two or three buckets. The spec says "only if", so here a saving isn't enough: the taker's stored
-  values must also spell more than half of the patterns that its bits would allow.
+  two or three buckets. The spec says "only if", so here a saving isn't enough: the taker's present
+  bits sort its stored values into groups, and the new bit must split at least half of those.
 - **Which searches are "the recorded searches"?** A tally that never forgot would be ever slower to
   follow a change of habit, so it holds the latest 1,000.
 - **Does the file grow more buckets?** The spec only moves bits, so the number of buckets is fixed

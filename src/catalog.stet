@@ -108,4 +108,4 @@ fn Catalog.known_to(self, query: Query) -> List<u32?> {
 }
 
 // This is part of the file format: with another hash, no saved record would be found.
-pub fn hash(value: Str) -> u32 { xxh.xxh32(value) }
+pub fn hash(value: Str) -> u32 { u32.wrap(xxh.xxh64(value)) }

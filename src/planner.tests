@@ -1,0 +1,95 @@
+import ./catalog { hash }
+
+fn layout_of(shares: [Int]) -> Layout {
+  Layout.of_shares(shares) else panic("the shares are valid")
+}
+
+// A census of records whose attributes have this many different values.
+fn census_of(layout: Layout, value_counts: [Int]) -> Census {
+  var census = Census.new(layout)
+  for n in 0..1000 { census.count(value_counts.map(count => hash("{n % count}"))) }
+  census
+}
+
+fn settled_shares(
+  shares: [Int],
+  searches: List<List<Attribute>>,
+  value_counts: [Int],
+) -> List<Int> {
+  var layout = layout_of(shares)
+  census = census_of(layout, value_counts)
+  while best_handover(layout, Tally { searches }, census) is some(handover) {
+    layout = handover.target
+  }
+
+  List.filled_by(shares.size, attribute => layout.share_of(attribute))
+}
+
+test "bits go to what people search by, but each attribute keeps one" {
+  expect settled_shares([2, 2, 2], [[1]], [1000, 1000, 1000]) == [1, 4, 1]
+  expect settled_shares([4, 1, 2], [[0], [1]], [1000, 1000, 1000]) == [3, 3, 1]
+  expect settled_shares([3, 3], [[0], [0], [0], [0], [1]], [1000, 1000]) == [4, 2]
+}
+
+test "no bit moves on a tie, or with no searches" {
+  expect settled_shares([3, 2], [[0], [1]], [1000, 1000]) == [3, 2]
+  expect settled_shares([4, 1], [[0, 1]], [1000, 1000]) == [4, 1]
+  expect settled_shares([4, 1], [], [1000, 1000]) == [4, 1]
+}
+
+test "an attribute only takes a bit that tells its values apart" {
+  layout = layout_of([3, 1])
+  tally = Tally { searches: [[1]] }
+  var census = Census.new(layout)
+  expect best_handover(layout, tally, census) is none
+
+  // The bit that it has is the same in both of these, and only bit 1 differs.
+  census.count([0, 0b0000])
+  census.count([0, 0b0010])
+  expect best_handover(layout, tally, census)?.slot == 1
+
+  // Now the bit that it has tells them apart.
+  census = Census.new(layout)
+  census.count([0, 0b0000])
+  census.count([0, 0b1111])
+  expect best_handover(layout, tally, census) is none
+}
+
+test "a few values don't take all the bits, however often people search by them" {
+  expect settled_shares([9, 1], [[1]], [1000, 3]) == [8, 2]
+  expect settled_shares([9, 1], [[1]], [1000, 1]) == [9, 1]
+}
+
+type Share = Int where 1 <= it <= 2
+type Searches = List<[Bool; 3]> where it.size <= 50
+
+fn model_reads(shares: [Int], searches: Searches) -> Int {
+  searches.sum(named => {
+    var reads = 1
+    for attribute in 0..3 {
+      if not named[attribute] { reads *= 2.pow(shares[attribute]) }
+    }
+
+    reads
+  })
+}
+
+test "the handover is the best there is" (shares: [Share; 3], searches: Searches) {
+  start: List<Int> = shares.map(share => Int(share))
+  var fewest = model_reads(start, searches)
+  for donor in 0..3 {
+    for taker in 0..3 {
+      var changed = copy start
+      changed[donor] -= 1
+      changed[taker] += 1
+      if changed[donor] > 0 { fewest = min(fewest, model_reads(changed, searches)) }
+    }
+  }
+
+  layout = layout_of(start)
+  attributes: List<Attribute> = [0, 1, 2]
+  tally = Tally { searches: searches.map(named => attributes.filter(each => named[each])) }
+  chosen = best_handover(layout, tally, census_of(layout, [1000, 1000, 1000]))
+  expect (chosen is none) == (fewest == model_reads(start, searches))
+  if chosen is some(handover) { expect tally.reads(handover.target) == fewest }
+}
