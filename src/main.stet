@@ -9,6 +9,7 @@ import ./report
 import ./sheet
 import ./store { Store }
 import ./tally
+import ./tuning
 
 // Keeps records in a hash file whose addresses mix bits from several attributes.
 type Command =
@@ -18,6 +19,7 @@ type Command =
   | search(store: cli.File, terms: List<Text>)  // print the records that have every NAME=VALUE
   | remove(store: cli.File, terms: Terms)  // remove the records that have every NAME=VALUE
   | status(store: cli.File)  // show the bits, the tally and the expected reads
+  | tune(store: cli.File, Tune)  // move bits to the attributes that people search by
   | check(store: cli.File)  // read the whole store, and report any damage
 
 type Terms = List<Text> where it.size > 0  // A forgotten term mustn't empty the store.
@@ -26,7 +28,15 @@ data Create {
   fields: List<Text>,  // a column that's stored, but has no part in the address
 }
 
+data Tune {
+  pairs: Count = 64,  // reshuffle N pairs of buckets in each group
+  groups: Count?,     // stop after N groups, and leave the rest for a later run
+}
+
+type Count = Size where it >= 1
+
 Command is cli.Cli
+Tune is cli.Cli { pairs as "--pairs N", groups as "--groups N" }
 Create is cli.Cli { fields as "--field NAME" }
 
 fn main() -> u8 {
@@ -49,6 +59,10 @@ fn run(command: Command) {
     :search(folder, terms) => search(folder.path(), terms)
     :remove(folder, terms) => remove(folder.path(), terms)
     :status(folder) => status(folder.path())
+    :tune(folder, options) => {
+      tuning.tune(folder.path(), options.pairs, options.groups)
+      status(folder.path())
+    }
     :check(folder) => check(folder.path())
   }
 }

@@ -1,4 +1,5 @@
 // These tests run the real main on a simulated machine.
+import tasks
 import server/scenarios {
   CommandResult, check_all_or_nothing, check_concurrent, read_file_bytes, run_command, write_file,
 }
@@ -162,4 +163,106 @@ test "two commands at once act as if one ran after the other" (
   with_store(() => check_concurrent(first.arguments, second.arguments, reads: [
     "search s", "status s",
   ]))
+}
+
+// Like `with_store`, but the store has 40 more pictures, and people have been searching by year.
+fn with_year_searches(scene: fn()) {
+  with_store(() => {
+    var rows = copy header
+    for n in 0..40 {
+      rows.add("Someone {n},Chad,{1900 + n % 20},{"wide ".repeat(n * 5)}\n")
+    }
+
+    expect run_command("add s", input: rows).exit_code == 0
+    expect run_command("search s year=1956").stderr == "found 2 records, reading 8 of 16 buckets\n"
+    scene()
+  })
+}
+
+const probes: List<Text> = [
+  "search s",
+  "search s year=1956",
+  "search s photographer=Sidibe year=1963",
+]
+
+fn answers() -> List<Text> { probes.map(probe => copy run_command(probe).stdout) }
+
+test "tune gives bits to what people search by, and follows when that changes" with scenarios {
+  with_year_searches(() => {
+    expect run_command("tune s").stdout == """
+      photographer gives a bit to year: expected reads fall from 8.00 to 4.00
+      no move would lower the reads
+      45 records in 16 buckets
+      bits: photographer=1 country=1 year=2
+      1 search by year: 4 buckets each
+      expected reads: 4.00 buckets a search
+
+      """
+    expect run_command("search s year=1956").stderr == "found 2 records, reading 4 of 16 buckets\n"
+
+    // Two searches each way make a tie, and the third breaks it.
+    for _ in 0..2 { _ = run_command("search s photographer=Keita") }
+    expect run_command("tune s").stdout.starts_with("no move would lower the reads\n")
+    _ = run_command("search s photographer=Keita")
+    expect run_command("tune s").stdout
+      .starts_with("year gives a bit to photographer: expected reads fall from 6.40 to 5.60\n")
+  })
+}
+
+test "tune says when an attribute has too few values for another bit" with scenarios {
+  with_store(() => {
+    _ = run_command("remove s country=Peru")
+    _ = run_command("search s country=Mali")
+    expect run_command("tune s").stdout
+      .starts_with("no spare bit would tell enough values of country apart\n")
+  })
+}
+
+test "a reshuffle can stop halfway, and a later run finishes it" with scenarios {
+  with_year_searches(() => {
+    expect run_command("tune s --pairs 0").exit_code == 2
+    expect run_command("tune s --pairs 2 --groups 2").stdout.ends_with("""
+      reshuffling to photographer=1 country=1 year=2: 4 of 8 pairs done
+      then expected reads: 4.00 buckets a search
+
+      """)
+    halfway = answers()
+    expect run_command("check s").stdout.starts_with("sound: 45 records")
+    expect run_command("tune s").stdout.contains("bits: photographer=1 country=1 year=2\n")
+    expect answers() == halfway
+  })
+}
+
+test "whatever fails in a reshuffle, every record is in one bucket and is found" with scenarios {
+  with_year_searches(() => {
+    before = answers()
+    simulate(() => { _ = run_command("tune s --pairs 4") })
+    expect answers() == before
+    expect run_command("check s").stdout.starts_with("sound: 45 records")
+
+    expect run_command("tune s").stdout.contains("bits: photographer=1 country=1 year=2\n")
+    expect answers() == before
+    expect run_command("check s").stdout.starts_with("sound: 45 records")
+  })
+}
+
+test "whatever fails, even in its recovery, a group is dealt whole or not at all" with scenarios {
+  with_year_searches(() => {
+    expect run_command("tune s --pairs 4 --groups 1").exit_code == 0
+    check_all_or_nothing("tune s --pairs 4 --groups 1", reads: ["search s", "status s", "check s"])
+  })
+}
+
+test "searches, adds and two reshuffles can run at the same time" with scenarios {
+  with_year_searches(() => {
+    before = run_command("search s year=1956").stdout
+    commands: List<Text> = [
+      "tune s --pairs 2", "search s year=1956", "add s more.csv", "tune s --pairs 3",
+    ]
+    outcomes = simulate(only: [], () => tasks.map(commands, command => run_command(command)))
+    expect outcomes.all(outcome => outcome.exit_code == 0)
+    expect outcomes[1].stdout == before
+    expect run_command("check s").stdout.starts_with("sound: 47 records")
+    expect run_command("status s").stdout.contains("year=2\n3 searches by year")
+  })
 }

@@ -1,6 +1,7 @@
 // Describes a store and its searches for people.
 import ./catalog { Catalog }
 import ./layout { Layout }
+import ./planner { Handover }
 import ./tally { Tally }
 
 pub fn status(catalog: Catalog, tally: Tally) -> List<Text> {
@@ -18,7 +19,33 @@ pub fn status(catalog: Catalog, tally: Tally) -> List<Text> {
   }
 
   lines.push(expected_reads(tally, layout))
+  if catalog.placement.reshuffle is some(under_way) {
+    lines.push(
+      "reshuffling to {shares(catalog, under_way.target)}: "
+        + "{under_way.pairs_done} of {catalog.bucket_count() / 2} pairs done"
+    )
+    if not tally.searches.is_empty() {
+      lines.push("then {expected_reads(tally, under_way.target)}")
+    }
+  }
+
   lines
+}
+
+pub fn handover(catalog: Catalog, tally: Tally, chosen: Handover) -> Text {
+  before = average_reads(tally, catalog.placement.layout)
+  "{catalog.columns[chosen.donor]} gives a bit to {catalog.columns[chosen.taker]}: "
+    + "expected reads fall from {before} to {average_reads(tally, chosen.target)}"
+}
+
+pub fn no_handover(catalog: Catalog, tally: Tally) -> Text {
+  var takers = List<Text>()
+  for saving in planner.savings(catalog.placement.layout, tally) {
+    takers.push_unique(catalog.columns[saving.taker])
+  }
+
+  if takers.is_empty() { return "no move would lower the reads" }
+  "no spare bit would tell enough values of {takers.join(" or ")} apart"
 }
 
 pub fn records(count: Size) -> Text { count.with_noun("record", "records") }

@@ -46,6 +46,12 @@ pub fn Store.search(self, query: Query) -> Found {
   found
 }
 
+pub fn Store.each_record(self, visit: fn(Record)) {
+  for bucket in 0..@catalog.bucket_count() {
+    for record in @read_bucket(bucket) { visit(record) }
+  }
+}
+
 // Returns how many of the records were new. One that's already there isn't stored again, so it's
 // safe to repeat an add whose outcome isn't known.
 pub fn Store.add(take self, take records: List<Record>) -> Size {
