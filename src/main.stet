@@ -3,6 +3,7 @@ import cli
 import io
 import system
 import ./catalog { Catalog }
+import ./placement { Placement }
 import ./problem { Damaged, Refused }
 import ./query { Query }
 import ./report
@@ -10,6 +11,11 @@ import ./sheet
 import ./store { Store }
 import ./tally
 import ./tuning
+
+// A reshuffle only starts if it lowers the reads for the tally that was just loaded.
+claim before Placement.starting(placement, target, _) {
+  last tally.load returned searches and searches.reads(target) < searches.reads(placement.layout)
+}
 
 // Keeps records in a hash file whose addresses mix bits from several attributes.
 type Command =

@@ -23,9 +23,14 @@ pub fn Query.parse(columns: [Text], terms: [Text]) -> Query {
   Query { values }
 }
 
+pub spec fn Query.is_met_by(self, record: [Text]) -> Bool {
+  record.size == @values.size
+    and every column, value in @values { value is none or value == record[column] }
+}
+
 pub fn Query.matches(self, record: [Text]) -> Bool {
   require record.size == @values.size
-  claim result == every column, value in @values { value is none or value == record[column] }
+  claim result == @is_met_by(record)
 
   for column, value in @values {
     if value is some(wanted) and wanted != record[column] { return false }

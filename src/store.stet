@@ -35,8 +35,33 @@ pub fn Store.open(folder: Path, access: Access) -> Store {
 pub fn Store.search(self, query: Query) -> Found {
   require query.values.size == @catalog.columns.size
 
+  // It reads the buckets that fit and no others, and keeps exactly the records that match.
+  claim before Store.read_bucket(_, bucket) { @catalog.buckets_for(query).has(bucket) }
+  claim if succeeds {
+    every bucket in @catalog.buckets_for(query) { Store.read_bucket(_, bucket) returned _ }
+  }
+
+  claim if succeeds {
+    every Store.read_bucket(_, _) returned held {
+      every record in held {
+        if query.is_met_by(record) { result.records.has(record) }
+      }
+    }
+  }
+
+  claim if succeeds {
+    every record in result.records { query.is_met_by(record) }
+  }
+
   var found = Found { records: [], buckets_read: 0 }
   for bucket in @catalog.buckets_for(query) {
+    invariant every record in found.records { query.is_met_by(record) }
+    invariant every Store.read_bucket(_, _) returned held {
+      every record in held {
+        if query.is_met_by(record) { found.records.has(record) }
+      }
+    }
+
     var records = @read_bucket(bucket)
     records.retain(record => query.matches(record))
     found.records.append(records)
@@ -176,6 +201,10 @@ pub fn Store.check(self) -> Size {
 }
 
 fn Store.read_bucket(self, bucket: Bucket) -> List<Record> {
+  claim if succeeds {
+    every record in result { record.size == @catalog.columns.size }
+  }
+
   contents = @chains.read(bucket + 1)
   if contents.is_empty() { return [] }
   if bytes.try_decode<SavedBucket>(contents) is some(saved)
