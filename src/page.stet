@@ -41,6 +41,19 @@ pub fn Page.read(number: PageNumber, image: Image) -> Page? {
   Page { next: image.load_le32(4), payload: image[header_size..header_size + size] }
 }
 
+// An image without its padding, which is how it's held in memory and in the journal.
+pub type Unpadded = List<u8> where it.size <= page_size
+
+pub fn Page.unpadded(self, number: PageNumber) -> Unpadded {
+  copy @image(number)[..header_size + @payload.size]
+}
+
+pub fn padded(unpadded: Unpadded) -> Image {
+  var image = List.filled(page_size, u8(0))
+  image[..unpadded.size].copy_from(unpadded)
+  image
+}
+
 fn checksum(number: PageNumber, image: [u8]) -> u32 {
   require image.size == page_size
 

@@ -2,6 +2,7 @@ test "a page reads back" (number: PageNumber, next: PageNumber, byte: u8) {
   payload = List.filled(each(0, 1, payload_room), byte)
   image = Page { next, payload }.image(number)
   expect Page.read(number, image) == Page { next, payload }
+  expect padded(Page { next, payload }.unpadded(number)) == image
 }
 
 test "a change to any byte is noticed" {

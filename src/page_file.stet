@@ -5,12 +5,12 @@
 // at its pages in place of the file's, and a writer commits them again.
 import bytes { Bytes }
 import io
-import ./page { Image, Page, PageNumber, page_size }
+import ./page { Image, Page, PageNumber, Unpadded, padded, page_size }
 import ./problem { Damaged, Refused }
 
 pub type Access = reading | writing
 
-type Changes = Map<PageNumber, Image>
+type Changes = Map<PageNumber, Unpadded>
 
 data Journal { pages: Changes }
 Journal is Bytes { is_saved = true }
@@ -57,7 +57,9 @@ fn open_locked(folder: Path, access: Access) -> io.File {
 fn read_journal(folder: Path) -> Changes {
   saved = io.read("{folder}/journal") catch io.Error { reason: :missing, .. } { return Map() }
   if bytes.try_decode<Journal>(saved) is some(journal)
-      and journal.pages.all((number, image) => Page.read(number, image) is not none) {
+      and journal.pages.all(
+        (number, saved_page) => Page.read(number, padded(saved_page)) is not none
+      ) {
     return journal.pages
   }
 
@@ -67,7 +69,7 @@ fn read_journal(folder: Path) -> Changes {
 // Appends a page's payload to `contents`, and returns the number of the next page in its chain.
 pub fn PageFile.read(self, number: PageNumber, edit contents: List<u8>) -> PageNumber {
   image: Image = if @changes.get(number) is some(changed) {
-    changed
+    padded(changed)
   } else {
     @file.read_exact(offset_of(number), page_size)
       else fail Damaged { what: "page {number} is missing" }
@@ -82,7 +84,7 @@ pub fn PageFile.read(self, number: PageNumber, edit contents: List<u8>) -> PageN
 pub fn PageFile.write(edit self, number: PageNumber, contents: Page) {
   require @access is :writing
 
-  @changes[number] = contents.image(number)
+  @changes[number] = contents.unpadded(number)
 }
 
 // Frees the space past the first `count` pages, which a commit that didn't finish may have taken.
@@ -103,8 +105,8 @@ pub fn PageFile.commit(edit self) {
   // means that a disk with no room for them refuses the change before it has happened.
   end = @file.size()
   if changes.any((number, _) => offset_of(number) >= end) {
-    for number, image in changes {
-      if offset_of(number) >= end { @file.write_at(offset_of(number), image) }
+    for number, changed in changes {
+      if offset_of(number) >= end { @file.write_at(offset_of(number), padded(changed)) }
     }
 
     @file.sync()
@@ -118,7 +120,9 @@ fn overwrite(folder: Path, file: io.File, journal: Journal) {
   // A page is only overwritten once a journal that has its new contents is on the disk.
   claim before io.File.write_at(_, at, image) {
     any io.save(_, saved, durable) returned _ { durable and saved == bytes.encode(journal) }
-      and any number, page in journal.pages { at == offset_of(number) and image == page }
+      and any number, changed in journal.pages {
+        at == offset_of(number) and image == padded(changed)
+      }
   }
 
   // The journal is only removed once the pages that were written have been synced.
@@ -126,7 +130,7 @@ fn overwrite(folder: Path, file: io.File, journal: Journal) {
   claim before io.File.write_at(_, _, _) { not io.File.sync called }
 
   io.save("{folder}/journal", bytes.encode(journal))
-  for number, image in journal.pages { file.write_at(offset_of(number), image) }
+  for number, changed in journal.pages { file.write_at(offset_of(number), padded(changed)) }
   file.sync()
 
   // If a power cut brings the journal back, it only repeats what the file has. The next commit

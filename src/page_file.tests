@@ -59,7 +59,10 @@ test "after a power cut, readers and writers see all of a commit or none of it" 
 test "a damaged journal is reported, and isn't written over the pages" {
   create_old()
   before = io.read("store/pages")
-  var saved = bytes.encode(Journal { pages: Map.of_pairs([(u32(1), Page {}.image(1))]) })
+  var saved = bytes.encode(Journal {
+    pages: Map.of_pairs([(u32(1), Page { payload: List.filled(4000, u8(7)) }.unpadded(1))]),
+  })
+
   saved[each(0, 2000)] ^= 1
   io.save("store/journal", saved)
   expect text_of(0, each(Access.all)) fails Damaged { what: "the journal can't be read" }
