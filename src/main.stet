@@ -39,7 +39,7 @@ data Tune {
   groups: Count?,     // stop after N groups, and leave the rest for a later run
 }
 
-type Count = Size where it >= 1
+type Count = Int where it >= 1
 
 Command is cli.Cli
 Tune is cli.Cli { pairs as "--pairs N", groups as "--groups N" }

@@ -20,7 +20,8 @@ pub fn Placement.settled(take layout: Layout) -> Placement { Placement { layout 
 
 // Starts a reshuffle, which has yet to move any record.
 pub fn Placement.starting(take self, take target: Layout, slot: Slot) -> Placement {
-  require @reshuffle is none, @layout.differs_only_at(target, slot)
+  require @reshuffle is none
+  proved require @layout.differs_only_at(target, slot)
 
   Placement { layout: @layout, reshuffle: Reshuffle { target, slot } }
 }

@@ -122,13 +122,15 @@ pub fn Store.remove(take self, query: Query) -> Size {
 
 // Starts to move to a layout in which the bit at `slot` has another owner.
 pub fn Store.start_reshuffle(take self, take target: Layout, slot: Slot) {
+  proved require @catalog.placement.layout.differs_only_at(target, slot)
+
   @catalog.placement = @catalog.placement.starting(target, slot)
   @commit()
 }
 
 // Deals up to this many pairs of buckets again. Their records and the reshuffle's progress are
 // committed together, so no run ever sees one without the other.
-pub fn Store.reshuffle(take self, pairs: Size) {
+pub fn Store.reshuffle(take self, pairs: Int) {
   for _ in 0..pairs {
     (low, high) = @catalog.placement.next_pair() else break
     records = @read_bucket(low) + @read_bucket(high)

@@ -6,7 +6,7 @@ import ./store { Store }
 import ./tally
 
 // Stops early, perhaps halfway through a reshuffle, once it has done `max_groups` groups.
-pub fn tune(folder: Path, pairs_per_group: Size, max_groups: Size?) {
+pub fn tune(folder: Path, pairs_per_group: Int, max_groups: Int?) {
   var groups_done = 0, census: Census? = none
   while groups_done != max_groups {
     opened = Store.open(folder, :writing)
