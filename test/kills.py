@@ -1,0 +1,70 @@
+#!/usr/bin/env python3
+"""Kills the built program, $PROGRAM, again and again as it reshuffles a large store, while other
+runs search it. Every answer is compared with a plain filter of the records."""
+import os
+import random
+import subprocess
+import time
+
+PROGRAM = os.environ["PROGRAM"]
+COLUMNS = ["photographer", "country", "orientation", "year", "title"]
+RECORD_COUNT = 100_000
+
+rng = random.Random(1)
+records = [
+    [
+        f"Person {rng.randrange(2000)}",
+        f"Country {rng.randrange(190)}",
+        rng.choice(["portrait", "landscape", "square"]),
+        str(rng.randrange(1880, 2027)),
+        f"Picture {number}",
+    ]
+    for number in range(RECORD_COUNT)
+]
+
+
+def run(*arguments, stdin=""):
+    done = subprocess.run([PROGRAM, *arguments], input=stdin, capture_output=True, text=True)
+    assert done.returncode == 0, (arguments, done.stderr)
+    return done.stdout
+
+
+def csv_of(rows):
+    return "".join(",".join(row) + "\n" for row in [COLUMNS, *rows])
+
+
+def check_search(*columns):
+    sample = rng.choice(records)
+    matches = records
+    for column in columns:
+        matches = [record for record in matches if record[column] == sample[column]]
+    terms = [f"{COLUMNS[column]}={sample[column]}" for column in columns]
+    assert run("search", "s", *terms) == csv_of(sorted(matches)), terms
+
+
+run("create", "s", "photographer=5", "country=3", "orientation=1", "year=1", "--field", "title")
+run("add", "s", stdin=csv_of(records))
+for _ in range(20):
+    check_search(3)
+assert "expected reads: 512.00" in run("status", "s")
+
+kills_halfway = 0
+for _ in range(12):
+    tune = subprocess.Popen([PROGRAM, "tune", "s", "--pairs", "1"], stdout=subprocess.DEVNULL)
+    try:
+        check_search(3)
+        check_search(*rng.sample(range(4), 2))
+        time.sleep(rng.random() * 0.05)
+    finally:
+        tune.kill()
+        tune.wait()
+
+    assert run("check", "s").startswith(f"sound: {RECORD_COUNT:,} records")
+    kills_halfway += "reshuffling to" in run("status", "s")
+    check_search(3)
+
+assert kills_halfway > 0, "no kill came during a reshuffle"
+run("tune", "s")
+# The searches by country are enough to keep its second bit from year.
+assert "bits: photographer=1 country=2 orientation=1 year=6\n" in run("status", "s")
+check_search()

@@ -1,0 +1,21 @@
+#!/bin/sh
+# Runs each command of the built program, $PROGRAM, on a million records.
+set -eu
+
+awk 'BEGIN {
+  print "photographer,country,year,title"
+  for (n = 0; n < 1000000; n++) print "P" n % 20011 ",C" n % 191 "," 1900 + n % 125 ",Picture " n
+}' > pictures.csv
+
+"$PROGRAM" create s photographer=6 country=5 year=3 --field title
+"$PROGRAM" add s pictures.csv | grep -qx 'added 1,000,000 records'
+"$PROGRAM" search s year=1956 > before 2> err
+grep -qx 'found 8,000 records, reading 2048 of 16384 buckets' err
+
+"$PROGRAM" tune s > tuned
+grep -qx 'expected reads: 128.00 buckets a search' tuned
+"$PROGRAM" search s year=1956 2> err | diff before -
+grep -qx 'found 8,000 records, reading 128 of 16384 buckets' err
+
+"$PROGRAM" remove s year=1956 | grep -qx 'removed 8,000 records'
+"$PROGRAM" check s | grep -q '^sound: 992,000 records'
