@@ -19,3 +19,20 @@
 4. Each record lives in exactly one bucket after any kill, power cut or disk failure.
 5. Records are added or removed all together or not at all, and a change that was reported stays.
 6. A damaged page is reported, and never passed off as an answer.
+
+## Other rules that a user would notice
+- A record is its values: one that's equal in every column to a stored one is skipped. So give
+  pictures a field, such as a file name, that tells them apart.
+- Values match byte for byte, with no trimming or change of case. `NAME=` matches an empty value.
+- A search prints its records sorted by their columns as text, so the order is the same in any layout.
+- A search or a remove names a column at most once. A name can't be empty, have a `=` in it or
+  start with a `-`.
+- One bad row keeps a whole `add` out.
+- Removes aren't tallied, and nor are searches that name no attribute, since no layout helps those.
+- If the tally can't be saved, a search still answers and exits with 0, and says so on standard
+  error. Removing the store's file `tally` starts a new one.
+- Bits only move during `tune`. A reshuffle that has begun is finished even if habits have changed
+  since, and one that's stopped halfway can stay so for as long as you like.
+- Expected reads count buckets, however many overflow pages each has.
+- A command that fails on a disk error may still have made its change, whole. It's safe to repeat.
+- The store's file doesn't shrink. Overflow pages that are given up are used again.
