@@ -66,7 +66,8 @@ a journal before they're written in place (src/page_file.stet).
   whole or absent after a kill, a power cut or a disk error. Simulations try those at each file
   operation, a script kills real reshuffles, and generated histories are compared with a plain set.
 - That commands which run at the same time don't disturb each other.
-- That the tally records what was searched, and that `tune` picks the move that saves the most.
+- That the tally records and adds up what was searched, and that `tune` picks the move that saves
+  the most.
 - CSV in and out, the reports, and the reuse of overflow pages.
 
 Checked as it runs: every page's checksum when it's read, and each record's bucket when it's dealt.

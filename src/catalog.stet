@@ -52,6 +52,7 @@ pub fn Catalog.home_of(self, record: [Text]) -> Bucket {
 
 pub fn Catalog.buckets_for(self, query: Query) -> List<Bucket> {
   require query.values.size == @columns.size
+  claim every bucket in result { @placement.should_read(@known_to(query), bucket) }
   claim every i in 0..result.size {
     every j in 0..i { result[j] != result[i] }
   }
@@ -97,7 +98,7 @@ pub fn Catalog.hashes_of(self, record: [Text]) -> List<u32> {
   record[..@attribute_count()].map(value => hash(value))
 }
 
-fn Catalog.known_to(self, query: Query) -> List<u32?> {
+pub fn Catalog.known_to(self, query: Query) -> List<u32?> {
   require query.values.size == @columns.size
   claim result.size == @attribute_count()
   claim every i in 0..result.size {

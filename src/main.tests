@@ -120,6 +120,17 @@ test "a search still answers when the tally is damaged" with scenarios {
   })
 }
 
+test "on a full disk, an add changes nothing and a search still answers" with scenarios {
+  with_store(() => {
+    before = run_command("search s country=Mali").stdout
+    scenarios.main_host().edit_disk(disk => disk.free_bytes = 0)
+    expect run_command("add s more.csv").exit_code == 1
+    outcome = run_command("search s country=Mali")
+    expect outcome.exit_code == 0 and outcome.stdout == before
+    expect outcome.stderr.starts_with("attrhash: this search wasn't recorded")
+  })
+}
+
 test "mistakes are explained" with scenarios {
   with_store(() => {
     expect run_command(create_command) == refusal("s isn't empty")
