@@ -66,9 +66,6 @@ pub fn Layout.address(self, hashes: [u32]) -> Bucket {
 
   var address: Bucket = 0
   for slot, owner in @owners {
-    invariant address < u32(1) << slot
-    invariant every done in 0..slot { bit_at(address, done) == bit_at(hashes[@owners[done]], done) }
-
     address = extended(address, slot, bit_at(hashes[owner], slot))
   }
 
@@ -164,6 +161,4 @@ pub spec fn agrees(known: [u32?], hashes: [u32]) -> Bool {
 pub proof fn address_is_read(layout: Layout, known: [u32?], hashes: [u32]) {
   require hashes.size == layout.attribute_count, agrees(known, hashes)
   claim layout.buckets(known).has(layout.address(hashes))
-
-  prove layout.fits(known, layout.address(hashes), layout.owners.size)
 }

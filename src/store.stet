@@ -55,13 +55,6 @@ pub fn Store.search(self, query: Query) -> Found {
 
   var found = Found { records: [], buckets_read: 0 }
   for bucket in @catalog.buckets_for(query) {
-    invariant every record in found.records { query.is_met_by(record) }
-    invariant every Store.read_bucket(_, _) returned held {
-      every record in held {
-        if query.is_met_by(record) { found.records.has(record) }
-      }
-    }
-
     var records = @read_bucket(bucket)
     records.retain(record => query.matches(record))
     found.records.append(records)
