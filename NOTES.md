@@ -18,7 +18,8 @@
 3. A bit changes hands only if that lowers the bucket reads for the recorded searches.
 4. Each record lives in exactly one bucket after any kill, power cut or disk failure.
 5. Records are added or removed all together or not at all, and a change that was reported stays.
-6. A damaged page is reported, and never passed off as an answer.
+6. A damaged page, journal or tally is reported. It's never passed off as an answer, and never
+   decides which bit moves.
 
 ## Other rules that a user would notice
 - A record is its values: one that's equal in every column to a stored one is skipped. So give
@@ -31,6 +32,9 @@
 - Removes aren't tallied, and nor are searches that name no attribute, since no layout helps those.
 - If the tally can't be saved, a search still answers and exits with 0, and says so on standard
   error. Removing the store's file `tally` starts a new one.
+- A damaged tally stops `status`, `check` and `tune` with exit code 3, but no search, add or remove.
+- A tally that was saved before tallies had checksums is still read, and gets one at the next
+  search. Until then, damage to it is only noticed if it can't be decoded.
 - Bits only move during `tune`. A reshuffle that has begun is finished even if habits have changed
   since, and one that's stopped halfway can stay so for as long as you like.
 - Expected reads count buckets, however many overflow pages each has.

@@ -124,6 +124,7 @@ fn remove(folder: Path, terms: [Text]) {
 fn check(folder: Path) {
   opened = Store.open(folder, :reading)
   fullest = opened.check()
+  _ = tally.load(folder, opened.catalog.attribute_count())
   Console.print(
     "sound: {report.records(opened.catalog.record_count)}, and {fullest} in the fullest bucket"
   )

@@ -120,6 +120,43 @@ test "a search still answers when the tally is damaged" with scenarios {
   })
 }
 
+test "no command trusts a damaged tally, and removing it starts a new one" with scenarios {
+  scenarios.run(main, autostart: false, () => {
+    _ = run_command("create s a=2 b=2")
+    for _ in 0..3 { _ = run_command("search s a=1") }
+    var saved = read_file_bytes("s/tally") else panic("the searches were recorded")
+    saved[saved.size - each(1, 5)] ^= 1  // The checksum, or the attribute that was named last.
+    write_file("s/tally", if each(true, false) { saved } else { copy "scribble".bytes })
+
+    for command in ["check s", "status s", "tune s"] {
+      expect run_command(command) == CommandResult {
+        exit_code: 3,
+        stderr: "attrhash: the store is damaged: "
+          + "the file tally can't be read. Remove it to start a new one\n",
+      }
+    }
+
+    scenarios.remove_file("s/tally")
+    expect run_command("check s").stdout.starts_with("sound")
+    expect run_command("status s").stdout.ends_with("bits: a=2 b=2\nno searches are recorded\n")
+  })
+}
+
+test "a tally from before checksums is kept, and the next search gives it one" with scenarios {
+  scenarios.run(main, autostart: false, () => {
+    _ = run_command("create s a=2 b=2")
+    write_file("s/tally", [0x81, 0xf0, 0x80, 0x62, 0x41, 0x00, 0x41, 0x00])
+    expect run_command("status s").stdout.contains("2 searches by a")
+    _ = run_command("search s a=1")
+    expect run_command("status s").stdout.contains("3 searches by a")
+
+    var saved = read_file_bytes("s/tally") else panic("the search was recorded")
+    saved[saved.size - 1] ^= 1
+    write_file("s/tally", saved)
+    expect run_command("check s").exit_code == 3
+  })
+}
+
 test "on a full disk, an add changes nothing and a search still answers" with scenarios {
   with_store(() => {
     before = run_command("search s country=Mali").stdout

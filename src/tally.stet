@@ -1,11 +1,16 @@
 // Which attributes the latest searches named. It has a file of its own, so that searches can share
-// the pages and never write to them.
+// the pages and never write to them. That file has a marker, the encoded tally, and a CRC-32 of
+// both.
 import bytes { Bytes }
+import crc
 import io
 import ./layout { Attribute, Layout }
 import ./problem { Damaged }
 
 pub const remembered_searches = 1000
+
+const marker = "tally\n"  // No encoded tally starts with this.
+const checksum_size = 4
 
 pub type Named = List<Attribute>  // The attributes that one search named, in rising order.
 
@@ -43,15 +48,33 @@ pub fn save_search(folder: Path, attribute_count: Size, named: Named) {
   io.update("{folder}/tally", contents => {
     var tally = if contents is some(saved) { decode(saved, attribute_count) } else { Tally {} }
     tally.record(named)
-    bytes.encode(tally)
+    with_checksum(bytes.encode(tally))
   })
 }
 
 fn decode(saved: [u8], attribute_count: Size) -> Tally {
-  if bytes.try_decode<Tally>(saved) is some(tally)
+  if checked_contents(saved) is some(encoded)
+      and bytes.try_decode<Tally>(encoded) is some(tally)
       and tally.searches.all(named => named.all(attribute => attribute < attribute_count)) {
     return tally
   }
 
   fail Damaged { what: "the file tally can't be read. Remove it to start a new one" }
+}
+
+fn with_checksum(encoded: [u8]) -> List<u8> {
+  var saved = concat([marker, encoded])
+  saved.put_le32(crc.crc32(0, saved))
+  saved
+}
+
+// Returns none if the checksum is wrong. A file from before there were checksums has no marker
+// either, and is taken as it is.
+fn checked_contents(saved: [u8]) -> [u8]? {
+  claim never panics
+
+  if not saved.starts_with(marker) { return saved }
+  end = saved.size - checksum_size
+  if saved.le32(end) != crc.crc32(0, saved[..end]) { return none }
+  saved.slice(marker.size, end)
 }

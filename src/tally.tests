@@ -12,7 +12,22 @@ test "a search reads twice the buckets for each bit that it doesn't know" {
 }
 
 test "a tally of another store's attributes is damaged" {
-  saved = bytes.encode(Tally { searches: [[0, 2]] })
+  saved = with_checksum(bytes.encode(Tally { searches: [[0, 2]] }))
   expect decode(saved, 3).searches == [[0, 2]]
   expect decode(saved, 2) fails Damaged { .. }
+}
+
+test "a change to any byte of the file is noticed, and so is a change to its size" {
+  saved = with_checksum(bytes.encode(Tally { searches: [[0], [0, 1], [0]] }))
+  for at in 0..saved.size {
+    for flipped in 1..=255 {
+      var changed = copy saved
+      changed[at] ^= u8(flipped)
+      expect decode(changed, 20) fails Damaged { .. }
+    }
+
+    expect decode(saved[..at], 20) fails Damaged { .. }
+  }
+
+  expect decode(saved + [0], 20) fails Damaged { .. }
 }
