@@ -40,11 +40,30 @@ fn Census.groups(self, attribute: Attribute, bits: u32) -> Size {
 // Every handover that would lower the reads for the recorded searches.
 pub fn savings(layout: Layout, tally: Tally) -> List<Handover> {
   claim every handover in result { saves_reads(handover, layout, tally) }
+  claim every slot in 0..layout.owners.size {
+    every taker in 0..layout.attribute_count {
+      is_listed_if_it_saves(result, layout, tally, slot, taker)
+    }
+  }
 
   reads_now = tally.reads(layout)
   var found = List<Handover>()
   for slot, donor in layout.owners {
+    invariant every done in 0..slot {
+      every taker in 0..layout.attribute_count {
+        is_listed_if_it_saves(found, layout, tally, done, taker)
+      }
+    }
+
     for taker in 0..layout.attribute_count {
+      invariant every done in 0..slot {
+        every each in 0..layout.attribute_count {
+          is_listed_if_it_saves(found, layout, tally, done, each)
+        }
+      }
+
+      invariant every each in 0..taker { is_listed_if_it_saves(found, layout, tally, slot, each) }
+
       target = layout.handing_over(slot, taker) else continue
       if tally.reads(target) < reads_now { found.push(Handover { slot, donor, taker, target }) }
     }
@@ -58,9 +77,30 @@ pub spec fn saves_reads(handover: Handover, layout: Layout, tally: Tally) -> Boo
     and tally.reads(handover.target) < tally.reads(layout)
 }
 
+spec fn is_listed_if_it_saves(
+  listed: [Handover],
+  layout: Layout,
+  tally: Tally,
+  slot: Slot,
+  taker: Attribute,
+) -> Bool {
+  if layout.handing_over(slot, taker) returns some(target)
+      and tally.reads(target) < tally.reads(layout) {
+    listed.has(Handover { slot, donor: layout.owners[slot], taker, target })
+  }
+}
+
 // The handover that saves the most reads, among those whose taker can use the bit.
 pub fn best_handover(layout: Layout, tally: Tally, census: Census) -> Handover? {
-  claim if result is some(handover) { saves_reads(handover, layout, tally) }
+  claim if result is some(handover) {
+    saves_reads(handover, layout, tally) and census.can_use(handover)
+  }
+
+  claim every other in savings(layout, tally) {
+    if census.can_use(other) {
+      result is some(handover) and tally.reads(handover.target) <= tally.reads(other.target)
+    }
+  }
 
   var candidates = savings(layout, tally)
   candidates.sort_by_int(handover => tally.reads(handover.target))

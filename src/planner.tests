@@ -60,6 +60,43 @@ test "a few values don't take all the bits, however often people search by them"
   expect settled_shares([9, 1], [[1]], [1000, 1]) == [9, 1]
 }
 
+// Attribute 1 owns bits 2 to 4, and is offered bit 0.
+fn can_use_lowest_bit(hashes: [u32]) -> Bool {
+  layout = layout_of([2, 3])
+  target = layout.handing_over(0, 1) else panic("attribute 0 has a bit to spare")
+  var census = Census.new(layout)
+  for hash in hashes { census.count([0, hash]) }
+  census.can_use(Handover { slot: 0, donor: 0, taker: 1, target })
+}
+
+// Whether a bit is taken that splits `split` of the taker's `groups` groups.
+fn takes_bit(split: u32, groups: u32) -> Bool {
+  var hashes = List<u32>()
+  for group in 0..groups { hashes.push(group << 2) }
+  for group in 0..split { hashes.push((group << 2) | 1) }
+  can_use_lowest_bit(hashes)
+}
+
+test takes_bit {
+  0, 0 => false
+  0, 1 => false
+  1, 1 => true
+  1, 2 => true
+  1, 3 => false
+  2, 3 => true
+  3, 7 => false
+  4, 7 => true
+  3, 8 => false
+  4, 8 => true
+}
+
+test "a bit is taken if it splits at least half of the groups" (hashes: List<u32>) {
+  var groups = Map<u32, Set<u32>>()
+  for hash in hashes { groups.get_or_insert(hash / 4 % 8, Set()).add(hash % 2) }
+  split = groups.count((_, lowest_bits) => lowest_bits.size == 2)
+  expect can_use_lowest_bit(hashes) == (not hashes.is_empty() and split >= groups.size - split)
+}
+
 type Share = Int where 1 <= it <= 2
 type Searches = List<[Bool; 3]> where it.size <= 50
 
