@@ -91,6 +91,15 @@ fn add(folder: Path, file: Path?) {
 }
 
 fn search(folder: Path, terms: [Text]) {
+  claim before Store.search(opened, query) { was_asked(query, opened.catalog, terms) }
+
+  // Each search is tallied once, under the attributes that it named.
+  claim tally.save_search.calls.size <= 1
+  claim if succeeds { tally.save_search called }
+  claim before tally.save_search(_, _, named) {
+    any Store.search(opened, query) returned _ { named == opened.catalog.named_by(query) }
+  }
+
   opened = Store.open(folder, :reading)
   catalog = copy opened.catalog
   query = Query.parse(catalog.columns, as_typed(terms))
@@ -116,6 +125,8 @@ fn search(folder: Path, terms: [Text]) {
 }
 
 fn remove(folder: Path, terms: [Text]) {
+  claim before Store.remove(opened, query) { was_asked(query, opened.catalog, terms) }
+
   opened = Store.open(folder, :writing)
   query = Query.parse(opened.catalog.columns, as_typed(terms))
   Console.print("removed {report.records(opened.remove(query))}")
@@ -135,6 +146,13 @@ fn status(folder: Path) {
   catalog = opened.catalog
   for line in report.status(catalog, tally.load(folder, catalog.attribute_count())) {
     Console.print(line)
+  }
+}
+
+// Whether a query was parsed from these terms, for this store's columns.
+spec fn was_asked(query: Query, catalog: Catalog, terms: [Text]) -> Bool {
+  any Query.parse(columns, typed) returned parsed {
+    parsed == query and columns == catalog.columns and as_typed(terms) returned typed
   }
 }
 

@@ -4,8 +4,10 @@
 import bytes { Bytes }
 import crc
 import io
+import ./catalog { Catalog, reads_are_counted_truly }
 import ./layout { Attribute, Layout }
 import ./problem { Damaged }
+import ./query { Query }
 
 pub const remembered_searches = 1000
 
@@ -20,12 +22,39 @@ pub data Tally { searches: List<Named> = [] }  // The oldest is first.
 pub Tally is Bytes { is_saved = true }
 
 pub fn Tally.record(edit self, take named: Named) {
+  claim @searches == (old @searches).last_items(remembered_searches - 1) + [old named]
+
   if @searches.size == remembered_searches { _ = @searches.remove(0) }
   @searches.push(named)
 }
 
 // How many buckets all the recorded searches would read, with this layout.
-pub fn Tally.reads(self, layout: Layout) -> Int { @searches.sum(named => layout.reads(named)) }
+pub fn Tally.reads(self, layout: Layout) -> Int {
+  // Every search counts once, and doubles its reads for each bit that it doesn't know.
+  claim result == @searches.sum(named => 1 << layout.owners.count(owner => not named.has(owner)))
+
+  @searches.sum(named => layout.reads(named))
+}
+
+// If these are the recorded searches, that's the number of buckets they'd read if they were made
+// again, in any store that isn't reshuffling.
+pub proof fn reads_are_real(tally: Tally, catalog: Catalog, queries: [Query]) {
+  require catalog.placement.reshuffle is none, queries.size == tally.searches.size
+  require every at, query in queries {
+    query.values.size == catalog.columns.size
+      and catalog.named_by(query) == tally.searches[at]
+      and catalog.buckets_for(query) returns _
+  }
+
+  claim tally.reads(catalog.placement.layout)
+    == queries.sum(query => catalog.buckets_for(query).size)
+
+  prove every at, query in queries {
+    catalog.buckets_for(query).size == catalog.placement.layout.reads(tally.searches[at])
+  } by {
+    reads_are_counted_truly(catalog, query)
+  }
+}
 
 // Each kind of search and how often it was made, with the commonest first.
 pub fn Tally.habits(self) -> List<(Named, Int)> {
