@@ -20,6 +20,8 @@
 5. Records are added or removed all together or not at all, and a change that was reported stays.
 6. A damaged page, journal or tally is reported. It's never passed off as an answer, and never
    decides which bit moves.
+7. No command holds the store's lock while it prints, and a waiting search gets in between the
+   groups of a reshuffle.
 
 ## Other rules that a user would notice
 - A record is its values: one that's equal in every column to a stored one is skipped. So give

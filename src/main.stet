@@ -136,17 +136,16 @@ fn check(folder: Path) {
   opened = Store.open(folder, :reading)
   fullest = opened.check()
   _ = tally.load(folder, opened.catalog.attribute_count())
-  Console.print(
-    "sound: {report.records(opened.catalog.record_count)}, and {fullest} in the fullest bucket"
-  )
+  records = report.records(opened.catalog.record_count)
+  _ = take opened
+  Console.print("sound: {records}, and {fullest} in the fullest bucket")
 }
 
 fn status(folder: Path) {
   opened = Store.open(folder, :reading)
-  catalog = opened.catalog
-  for line in report.status(catalog, tally.load(folder, catalog.attribute_count())) {
-    Console.print(line)
-  }
+  lines = report.status(opened.catalog, tally.load(folder, opened.catalog.attribute_count()))
+  _ = take opened
+  for line in lines { Console.print(line) }
 }
 
 // Whether a query was parsed from these terms, for this store's columns.

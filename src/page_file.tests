@@ -1,4 +1,5 @@
 import system { FakeDisk }
+import tasks
 
 with Fs, Disk, FileInfo, FileControl = FakeDisk.new()
 
@@ -73,4 +74,42 @@ test "a store is only made in an empty folder, and only opened where there is on
   expect text_of(0, each(Access.all)) fails Refused { why: "there's no store in store" }
   create_old()
   expect create_old() fails Refused { why: "store isn't empty" }
+}
+
+// A run that arrives at some time, and then takes turns of 400 ms, with no pause between them.
+data Run { access: Access, arrival: Duration, turns: Size }
+
+// Returns how long each run waited for its first turn.
+fn first_waits(runs: [Run]) -> List<Duration> {
+  create_old()
+  tasks.map(runs, run => {
+    _ = tasks.sleep(run.arrival)
+    arrived = Clock.monotonic()
+    var wait = 0s
+    for turn in 0..run.turns {
+      _pages = PageFile.open("store", run.access)
+      if turn == 0 { wait = Clock.monotonic() - arrived }
+      _ = tasks.sleep(400ms)
+    }
+
+    wait
+  })
+}
+
+test "a run that's waiting gets in before a writer's next turn" {
+  waits = first_waits([
+    Run { access: :writing, arrival: 0s, turns: 20 },
+    Run { access: each(Access.all), arrival: 100ms, turns: 1 },
+  ])
+  expect 300ms <= waits[1] < 400ms
+}
+
+test "readers share their turns, but a stream of them doesn't keep a writer out" {
+  waits = first_waits([
+    Run { access: :reading, arrival: 0s, turns: 20 },
+    Run { access: :reading, arrival: 100ms, turns: 20 },
+    Run { access: :writing, arrival: 200ms, turns: 1 },
+  ])
+  expect waits[1] < 50ms  // The fake disk can take a little time.
+  expect 300ms <= waits[2] < 400ms
 }
