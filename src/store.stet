@@ -1,6 +1,6 @@
 // Records in buckets. Chain 0 holds the catalog, and chain n + 1 holds bucket n.
 import bytes { Bytes }
-import ./catalog { Catalog }
+import ./catalog { Catalog, no_match_is_missed }
 import ./chains { Chain, Chains }
 import ./layout { Bucket, Layout, Slot }
 import ./page_file { Access }
@@ -13,7 +13,38 @@ data SavedBucket { records: List<Record> }
 SavedBucket is Bytes { is_saved = true }
 
 // One turn at a store. A method that changes it commits the change and ends the turn.
-pub type Store { chains: Chains, pub readonly catalog: Catalog }
+pub type Store {
+  chains: Chains,
+  pub readonly catalog: Catalog,
+  written: ProofOnly<SpecMap<Bucket, List<Record>>> = proof_only(SpecMap()),  // During this turn.
+}
+
+// The claims follow any one record through a turn, for any `start`, which is what the buckets held
+// when the turn began.
+type Buckets = List<List<Record>>
+
+spec fn Store.held_in(self, bucket: Bucket, start: Buckets) -> [Record] {
+  @written.get(bucket) else (start.get(bucket) else [])
+}
+
+// What the claims assume of the chains and the disk: each bucket reads as it was last written.
+spec fn reads_back(start: Buckets) -> Bool {
+  every Store.read_bucket(store, bucket) returned records {
+    records == store.held_in(bucket, start)
+  }
+}
+
+// Whether the record is in no bucket but its own, and is there at most once.
+spec fn Store.is_in_place(self, record: Record, start: Buckets) -> Bool {
+  record.size == @catalog.columns.size and every bucket in 0..@catalog.bucket_count() {
+    @held_in(bucket, start).count_of(record) <= Int(bucket == @catalog.home_of(record))
+  }
+}
+
+spec fn Store.has(self, record: Record, start: Buckets) -> Bool {
+  record.size == @catalog.columns.size
+    and @held_in(@catalog.home_of(record), start).count_of(record) > 0
+}
 
 pub data Found { records: List<Record>, buckets_read: Size }
 
@@ -53,12 +84,38 @@ pub fn Store.search(self, query: Query) -> Found {
     every record in result.records { query.is_met_by(record) }
   }
 
+  // It returns each stored record that matches once, and no other.
+  claim every start: Buckets, record: Record {
+    if succeeds and reads_back(start) and @is_in_place(record, start) {
+      result.records.count_of(record) == Int(@has(record, start) and query.is_met_by(record))
+    }
+  }
+
+  claim if succeeds { result.buckets_read == Store.read_bucket.calls.size }
+
   var found = Found { records: [], buckets_read: 0 }
-  for bucket in @catalog.buckets_for(query) {
+  buckets = @catalog.buckets_for(query)
+  for at, bucket in buckets {
+    invariant every start: Buckets, record: Record {
+      if reads_back(start) and @is_in_place(record, start) {
+        found.records.count_of(record) == Int(
+          @has(record, start)
+            and query.is_met_by(record)
+            and buckets[..at].has(@catalog.home_of(record))
+        )
+      }
+    }
+
     var records = @read_bucket(bucket)
     records.retain(record => query.matches(record))
     found.records.append(records)
     found.buckets_read += 1
+  }
+
+  prove every record: Record {
+    if query.is_met_by(record) { buckets.has(@catalog.home_of(record)) }
+  } by {
+    no_match_is_missed(@catalog, query, record)
   }
 
   found
