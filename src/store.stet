@@ -155,13 +155,47 @@ pub fn Store.add(take self, take records: List<Record>) -> Size {
 pub fn Store.remove(take self, query: Query) -> Size {
   require query.values.size == @catalog.columns.size
 
+  // It takes the matches and nothing else, and leaves every other record in its own bucket.
+  claim before Store.commit(after) {
+    every start: Buckets, record: Record {
+      if reads_back(start) and (old self).is_in_place(record, start) {
+        after.is_in_place(record, start)
+          and after.has(record, start)
+            == ((old self).has(record, start) and not query.is_met_by(record))
+      }
+    }
+  }
+
+  claim before Store.commit(after) { after.catalog.placement == old @catalog.placement }
+  claim if succeeds { Store.commit returned _ }
+
+  spec was = self
   var removed = 0
-  for bucket in @catalog.buckets_for(query) {
+  buckets = @catalog.buckets_for(query)
+  for at, bucket in buckets {
+    invariant @catalog == was.catalog
+    invariant every start: Buckets, other: Bucket, record: Record {
+      if reads_back(start) {
+        @held_in(other, start).count_of(record)
+          == if buckets[..at].has(other) and query.is_met_by(record) {
+            0
+          } else {
+            was.held_in(other, start).count_of(record)
+          }
+      }
+    }
+
     var held = @read_bucket(bucket)
     size_before = held.size
     held.retain(record => not query.matches(record))
     removed += size_before - held.size
     @write_bucket(bucket, held)
+  }
+
+  prove every record: Record {
+    if query.is_met_by(record) { buckets.has(@catalog.home_of(record)) }
+  } by {
+    no_match_is_missed(@catalog, query, record)
   }
 
   @catalog.record_count = Size.of(@catalog.record_count - removed)
@@ -257,6 +291,13 @@ fn Store.read_bucket(self, bucket: Bucket) -> List<Record> {
     every record in result { record.size == @catalog.columns.size }
   }
 
+  claim before Chains.read(_, chain) { chain == bucket + 1 }
+  claim if succeeds {
+    last Chains.read returned saved and every records: List<Record> {
+      if is_saved_as(records, saved) { result == records }
+    }
+  }
+
   contents = @chains.read(bucket + 1)
   if contents.is_empty() { return [] }
   if bytes.try_decode<SavedBucket>(contents) is some(saved)
@@ -268,13 +309,34 @@ fn Store.read_bucket(self, bucket: Bucket) -> List<Record> {
 }
 
 fn Store.write_bucket(edit self, bucket: Bucket, take records: List<Record>) {
+  claim before Chains.write(_, chain, saved) {
+    chain == bucket + 1 and is_saved_as(old records, saved)
+  }
+
+  claim if succeeds {
+    Chains.write returned _ and @written == (old @written).with_entry(bucket, old records)
+  }
+
+  @written = proof_only(@written.with_entry(bucket, records))
   @chains.write(
     bucket + 1,
     if records.is_empty() { [] } else { bytes.encode(SavedBucket { records }) },
   )
 }
 
+spec fn is_saved_as(records: List<Record>, saved: [u8]) -> Bool {
+  if saved.is_empty() { records.is_empty() } else { bytes.spells(saved, SavedBucket { records }) }
+}
+
+// The buckets and the catalog are committed together.
 fn Store.commit(take self) {
+  claim before Chains.write(_, chain, saved) {
+    chain == catalog_chain and bytes.spells(saved, old @catalog)
+  }
+
+  claim before Chains.commit(_) { Chains.write returned _ }
+  claim if succeeds { Chains.commit returned _ }
+
   @chains.write(catalog_chain, bytes.encode(@catalog))
   @chains.commit()
 }
