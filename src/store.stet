@@ -130,18 +130,49 @@ pub fn Store.each_record(self, visit: fn(Record)) {
 // Returns how many of the records were new. One that's already there isn't stored again, so it's
 // safe to repeat an add whose outcome isn't known.
 pub fn Store.add(take self, take records: List<Record>) -> Size {
-  var arrivals = Map<Bucket, List<Record>>()
-  for record in take records {
-    arrivals.get_or_insert(@catalog.home_of(record), []).push(record)
+  // It keeps every record that was there, and puts each new one in its own bucket, once.
+  claim before Store.commit(after) {
+    every start: Buckets, record: Record {
+      if reads_back(start) and (old self).is_in_place(record, start) {
+        after.is_in_place(record, start)
+          and after.has(record, start)
+            == ((old self).has(record, start) or (old records).has(record))
+      }
+    }
+  }
+
+  claim before Store.commit(after) { after.catalog.placement == old @catalog.placement }
+  claim if succeeds { Store.commit returned _ }
+
+  spec was = self
+  arrivals = by_home(@catalog, records).into_list()
+  spec groups = arrivals
+  prove every (bucket, listed) in groups {
+    every record in listed {
+      record.size == @catalog.columns.size and @catalog.home_of(record) == bucket
+    }
+  }
+
+  prove every record: Record {
+    if record.size == @catalog.columns.size {
+      (old records).has(record) == any i in 0..groups.size { groups[i].1.has(record) }
+    }
   }
 
   var added = 0
-  for bucket, arriving in take arrivals {
+  for at, (bucket, arriving) in take arrivals {
+    invariant @catalog == was.catalog
+    invariant every start: Buckets, record: Record {
+      if reads_back(start) and was.is_in_place(record, start) {
+        @is_in_place(record, start)
+          and @has(record, start)
+            == (was.has(record, start) or any done in 0..at { groups[done].1.has(record) })
+      }
+    }
+
     var held = @read_bucket(bucket)
     size_before = held.size
-    held.append(arriving)
-    held.sort()
-    held.dedup()
+    merge(edit held, arriving)
     added += held.size - size_before
     @write_bucket(bucket, held)
   }
@@ -149,6 +180,70 @@ pub fn Store.add(take self, take records: List<Record>) -> Size {
   @catalog.record_count += added
   @commit()
   added
+}
+
+fn by_home(catalog: Catalog, take records: List<Record>) -> Map<Bucket, List<Record>> {
+  claim are_grouped(old records, result, catalog)
+
+  var groups = Map<Bucket, List<Record>>()
+  for at, record in take records {
+    invariant are_grouped((old records)[..at], groups, catalog)
+
+    groups.get_or_insert(catalog.home_of(record), []).push(record)
+  }
+
+  groups
+}
+
+spec fn are_grouped(
+  records: [Record],
+  groups: Map<Bucket, List<Record>>,
+  catalog: Catalog,
+) -> Bool {
+  (every record in records {
+    record.size == catalog.columns.size
+      and groups.get(catalog.home_of(record)) is some(group)
+      and group.has(record)
+  })
+    and every bucket, group in groups {
+      every record in group {
+        records.has(record)
+          and record.size == catalog.columns.size
+          and catalog.home_of(record) == bucket
+      }
+    }
+}
+
+fn merge(edit held: List<Record>, take arriving: List<Record>) {
+  claim every record: Record {
+    held.count_of(record) == Int((old held).count_of(record) > 0 or (old arriving).has(record))
+  }
+
+  held.append(arriving)
+  held.sort()
+  proof dedup_leaves_one_of_each(held)
+  held.dedup()
+  prove every record: Record {
+    held.has(record) == ((old held).has(record) or (old arriving).has(record))
+  }
+
+  prove every record: Record { held.count_of(record) <= 1 }
+  prove every record: Record { (held.count_of(record) > 0) == held.has(record) }
+  prove every record: Record { ((old held).count_of(record) > 0) == (old held).has(record) }
+}
+
+proof fn dedup_leaves_one_of_each(sorted: [Record]) {
+  require every i in 0..sorted.size {
+    every j in 0..i { not (sorted[i] < sorted[j]) }
+  }
+
+  claim every record: Record { sorted.deduped().count_of(record) == Int(sorted.has(record)) }
+
+  if sorted.last() is some(last) {
+    rest = sorted[..sorted.size - 1]
+    dedup_leaves_one_of_each(rest)
+    prove sorted.deduped() == if rest.has(last) { rest.deduped() } else { rest.deduped() + [last] }
+  }
 }
 
 // Removes the matching records, and returns how many there were.
