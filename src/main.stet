@@ -3,6 +3,7 @@ import cli
 import io
 import system
 import ./catalog { Catalog }
+import ./chains
 import ./placement { Placement }
 import ./problem { Damaged, Refused }
 import ./query { Query }
@@ -16,6 +17,17 @@ import ./tuning
 claim before Placement.starting(placement, target, _) {
   last tally.load returned searches and searches.reads(target) < searches.reads(placement.layout)
 }
+
+// Records only change by way of the methods that have claims about what they commit.
+claim never uses Store.commit except [
+  Store.add,
+  Store.remove,
+  Store.start_reshuffle,
+  Store.reshuffle,
+]
+
+claim never uses chains.Chains.write except [Store.write_bucket, Store.commit]
+claim never uses chains.Chains.commit except [Store.commit]
 
 // Keeps records in a hash file whose addresses mix bits from several attributes.
 type Command =

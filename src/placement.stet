@@ -26,6 +26,11 @@ pub fn Placement.starting(take self, take target: Layout, slot: Slot) -> Placeme
   Placement { layout: @layout, reshuffle: Reshuffle { target, slot } }
 }
 
+// The layout that every bucket will follow, once any reshuffle has finished.
+pub spec fn Placement.destination(self) -> Layout {
+  if @reshuffle is some(under_way) { under_way.target } else { @layout }
+}
+
 // The bucket of a record whose attributes have these hashes.
 pub fn Placement.home(self, hashes: [u32]) -> Bucket {
   require hashes.size == @layout.attribute_count
