@@ -157,6 +157,18 @@ test "a tally from before checksums is kept, and the next search gives it one" w
   })
 }
 
+test "a journal or a tally that can't be opened isn't taken for a missing one" with scenarios {
+  with_store(() => {
+    name = each("s/journal", "s/tally")
+    write_file(name, "")
+    scenarios.main_host().edit_disk(disk => disk.denied.push(name))
+    for command in ["check s", "status s", "tune s"] {
+      expect run_command(command)
+        == CommandResult { exit_code: 1, stderr: "attrhash: {name}: access is denied\n" }
+    }
+  })
+}
+
 test "on a full disk, an add changes nothing and a search still answers" with scenarios {
   with_store(() => {
     before = run_command("search s country=Mali").stdout
@@ -211,6 +223,12 @@ test "two commands at once act as if one ran after the other" (
   with_store(() => check_concurrent(first.arguments, second.arguments, reads: [
     "search s", "status s",
   ]))
+}
+
+test "of two creates at once, one makes the store and the other is refused" with scenarios {
+  scenarios.run(main, autostart: false, () => {
+    check_concurrent("create s a=1", "create s b=2", reads: ["status s"])
+  })
 }
 
 // Like `with_store`, but the store has 40 more pictures, and people have been searching by year.
@@ -278,6 +296,15 @@ test "a reshuffle can stop halfway, and a later run finishes it" with scenarios 
     expect run_command("check s").stdout.starts_with("sound: 45 records")
     expect run_command("tune s").stdout.contains("bits: photographer=1 country=1 year=2\n")
     expect answers() == halfway
+  })
+}
+
+test "a group has 64 pairs, unless it's given another size" with scenarios {
+  scenarios.run(main, autostart: false, () => {
+    _ = run_command("create s a=7 b=1")
+    _ = run_command("add s", input: "a,b\n" + List.filled_by(50, n => "x,{n}\n").join(""))
+    _ = run_command("search s b=1")
+    expect run_command("tune s --groups 1").stdout.contains("a=6 b=2: 64 of 128 pairs done")
   })
 }
 

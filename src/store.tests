@@ -1,4 +1,5 @@
 import system { FakeDisk }
+import ./page
 
 with Fs, Disk, FileInfo, FileControl = FakeDisk.new()
 
@@ -156,4 +157,30 @@ test "every search is exact after each pair of a reshuffle, whichever bit moves"
 
   opened = Store.open("store", :reading)
   expect opened.catalog.placement.layout.share_of(0) == if slot < 2 { 1 } else { 3 }
+}
+
+test "check finds a page that two chains share" {
+  create_store()
+  var pages = page_file.PageFile.open("store", :writing)
+  pages.write(1, page.Page { next: 2, payload: bytes.encode(Catalog.parse(["a=3"], [])) })
+  pages.commit()
+  _ = take pages
+  expect Store.open("store", :reading).check() fails Damaged { what: "page 2 is in two chains" }
+}
+
+test "a catalog for another number of buckets is damaged" {
+  chains.create("store", each(8, 10), bytes.encode(Catalog.parse(["a=3"], [])))
+  expect Store.open("store", :reading) fails Damaged { what: "the catalog can't be read" }
+}
+
+test "each_record visits every record once" {
+  create_store()
+  records: List<Record> = List.filled_by(100, n => ["{n / 10}", "{n % 10}", ""])
+  _ = add(records)
+  opened = Store.open("store", :reading)
+  expect Set.of(records.map(record => opened.catalog.home_of(record))).size == 8
+
+  var visited = List<Record>()
+  opened.each_record(record => visited.push(record))
+  expect visited.sorted() == records
 }

@@ -38,6 +38,8 @@ fn start_best_handover(take opened: Store, folder: Path, census: Census) -> Deci
 }
 
 fn take_census(folder: Path) -> Census {
+  claim before Store.open(_, access) { access is :reading }
+
   opened = Store.open(folder, :reading)
   var census = Census.new(opened.catalog.placement.layout)
   opened.each_record(record => census.count(opened.catalog.hashes_of(record)))
