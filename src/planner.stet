@@ -62,8 +62,6 @@ pub fn savings(layout: Layout, tally: Tally) -> List<Handover> {
         }
       }
 
-      invariant every each in 0..taker { is_listed_if_it_saves(found, layout, tally, slot, each) }
-
       target = layout.handing_over(slot, taker) else continue
       if tally.reads(target) < reads_now { found.push(Handover { slot, donor, taker, target }) }
     }

@@ -28,7 +28,6 @@ pub fn Query.parse(columns: [Text], terms: [Text]) -> Query {
 
   var values = List<Text?>.filled(columns.size, none)
   for at, term in terms {
-    invariant values.size == columns.size
     invariant every done in 0..at { is_fair(terms, done, columns) }
     invariant every done in 0..at {
       columns.find_where(each => each == terms[done].cut('=').0) is some(column)
@@ -55,6 +54,7 @@ spec fn says(term: Text, name: Text, value: Text?) -> Bool {
   value is some(text) and not name.has('=') and term.bytes == name.bytes + ['='] + text.bytes
 }
 
+// Whether the term at this position names a column that no earlier one does.
 spec fn is_fair(terms: [Text], at: Int, columns: [Text]) -> Bool {
   terms.get(at) is some(term)
     and term.has('=')

@@ -4,7 +4,7 @@ import ./catalog { Catalog, no_match_is_missed }
 import ./chains { Chain, Chains }
 import ./layout { Bucket, Layout, Slot }
 import ./page_file { Access }
-import ./placement { a_step_stays_in_its_pair, starting_moves_nothing }
+import ./placement { a_step_stays_in_its_pair }
 import ./problem { Damaged }
 import ./query { Query, Record }
 
@@ -42,6 +42,7 @@ spec fn Store.is_in_place(self, record: Record, start: Buckets) -> Bool {
   }
 }
 
+// Whether the record is in its own bucket.
 spec fn Store.has(self, record: Record, start: Buckets) -> Bool {
   record.size == @catalog.columns.size
     and @held_in(@catalog.home_of(record), start).count_of(record) > 0
@@ -148,12 +149,6 @@ pub fn Store.add(take self, take records: List<Record>) -> Size {
   spec was = self
   arrivals = by_home(@catalog, records).into_list()
   spec groups = arrivals
-  prove every (bucket, listed) in groups {
-    every record in listed {
-      record.size == @catalog.columns.size and @catalog.home_of(record) == bucket
-    }
-  }
-
   prove every record: Record {
     if record.size == @catalog.columns.size {
       (old records).has(record) == any i in 0..groups.size { groups[i].1.has(record) }
@@ -162,7 +157,6 @@ pub fn Store.add(take self, take records: List<Record>) -> Size {
 
   var added = 0
   for at, (bucket, arriving) in take arrivals {
-    invariant @catalog == was.catalog
     invariant every start: Buckets, record: Record {
       if reads_back(start) and was.is_in_place(record, start) {
         @is_in_place(record, start)
@@ -196,6 +190,7 @@ fn by_home(catalog: Catalog, take records: List<Record>) -> Map<Bucket, List<Rec
   groups
 }
 
+// Whether each record is in the group for its own bucket, and the groups have nothing else.
 spec fn are_grouped(
   records: [Record],
   groups: Map<Bucket, List<Record>>,
@@ -215,6 +210,7 @@ spec fn are_grouped(
     }
 }
 
+// Leaves one copy of each record that's in either list.
 fn merge(edit held: List<Record>, take arriving: List<Record>) {
   claim every record: Record {
     held.count_of(record) == Int((old held).count_of(record) > 0 or (old arriving).has(record))
@@ -224,13 +220,6 @@ fn merge(edit held: List<Record>, take arriving: List<Record>) {
   held.sort()
   proof dedup_leaves_one_of_each(held)
   held.dedup()
-  prove every record: Record {
-    held.has(record) == ((old held).has(record) or (old arriving).has(record))
-  }
-
-  prove every record: Record { held.count_of(record) <= 1 }
-  prove every record: Record { (held.count_of(record) > 0) == held.has(record) }
-  prove every record: Record { ((old held).count_of(record) > 0) == (old held).has(record) }
 }
 
 proof fn dedup_leaves_one_of_each(sorted: [Record]) {
@@ -269,7 +258,6 @@ pub fn Store.remove(take self, query: Query) -> Size {
   var removed = 0
   buckets = @catalog.buckets_for(query)
   for at, bucket in buckets {
-    invariant @catalog == was.catalog
     invariant every start: Buckets, other: Bucket, record: Record {
       if reads_back(start) {
         @held_in(other, start).count_of(record)
@@ -310,16 +298,7 @@ pub fn Store.start_reshuffle(take self, take target: Layout, slot: Slot) {
   claim before Store.commit(after) { after.catalog.placement.destination() == old target }
   claim if succeeds { Store.commit returned _ }
 
-  spec was = self
   @catalog.placement = @catalog.placement.starting(target, slot)
-  prove every record: Record {
-    if record.size == @catalog.columns.size {
-      @catalog.home_of(record) == was.catalog.home_of(record)
-    }
-  } by {
-    starting_moves_nothing(was.catalog.placement, old target, slot, was.catalog.hashes_of(record))
-  }
-
   @commit()
 }
 
