@@ -49,25 +49,50 @@ for the rest (src/placement.stet). A group's pages and the count of pairs done a
 a journal before they're written in place (src/page_file.stet).
 
 ## What's proved
-- At every point of a reshuffle, the buckets listed for a search include the bucket that each
-  matching record belongs in. They're exactly those that fit the known bits, and none is listed
-  twice.
-- A search reads all those buckets and no others, and keeps exactly the matching records in them.
-- Starting a reshuffle changes where no record belongs. Each step changes that only within its own
-  pair, and dealing a pair loses and doubles nothing, and gives each record its own bucket.
-- A reshuffle starts only if it strictly lowers the reads for the tally that was just loaded.
-  Between reshuffles, the reads counted for a search are the number of buckets listed for it.
+**Records.** These assume that a bucket reads back as it was last written, and that a record started
+out in no bucket but its own, at most once. Each change is proved to leave it so for the next.
+- At every point of a reshuffle, a search returns each stored record that matches, once, and no other.
+- What an add commits is the old records and the new ones, each once and in its own bucket.
+- What a remove commits is the old records without the matches, each still in its own bucket.
+- Starting a reshuffle, or dealing a group of pairs, commits the same records as before, each once
+  and in the bucket that it now belongs in.
+- Those four are the only ways to commit a change to buckets, and none succeeds without its commit.
+  A bucket is written to its own chain of pages, as bytes that decode to the same records.
+
+**Searches.**
+- The query that a search or a remove uses asks for what each of its terms says, and nothing else.
+  Parsing refuses the terms only if one isn't NAME=VALUE for a column, or repeats a name.
+- A search reads exactly the buckets that fit its known bits, and counts the reads it makes.
+
+**Bits.**
+- A reshuffle starts only if it strictly lowers the reads for the tally that was just loaded. An add
+  or a remove moves no bit, and a reshuffle only heads for the layout that it was started with.
+- A tally's reads are the number of buckets that its searches would read if they were made again,
+  between reshuffles.
+- A search that answers tries once to record the attributes that it named. Recording one drops only
+  the oldest, and only from a full tally.
+- Of all the one-bit moves that save reads and that the taker can use, the planner picks one that
+  saves the most.
 - Every attribute always has a bit.
-- The function that overwrites pages only writes what it has first saved in the journal, and removes
-  the journal only after a sync that follows its writes.
+
+**The journal.** The function that overwrites pages only writes what it has first saved in the
+journal, and removes the journal only after a sync that follows its writes.
+
+The proofs about records stop at the chains of pages below, and at the command's input and output
+above. They say what a command does if it succeeds, and not that it will.
 
 ## What's only tested
-- That each record really is on the disk in the bucket it belongs in, once, and that a change is
-  whole or absent after a kill, a power cut or a disk error. Simulations try those at each file
-  operation, a script kills real reshuffles, and generated histories are compared with a plain set.
-- That commands which run at the same time don't disturb each other.
-- That the tally records and adds up what was searched, and that `tune` picks the move that saves
-  the most.
-- CSV in and out, the reports, and the reuse of overflow pages.
+- That a new store is empty, that a bucket and the catalog read back as they were written, and that
+  a change is whole or absent after a kill, a power cut or a disk error. Simulations try those at
+  each file operation, a script kills real reshuffles, and generated histories are compared with a
+  plain set.
+- That commands which run at the same time don't disturb each other, that they take fair turns, and
+  that a slow reader of `search`, `status` or `tune` holds up no writer.
+- That damage to a page, the journal or the tally is reported, by `check` too.
+- That the tally's file keeps the latest 1,000 searches.
+- Which bits a taker can use: the census of its values, and the rule that half its groups must split.
+- Reading the arguments, CSV in and out, the order of a search's answer, the counts of records, the
+  reports, and the reuse of overflow pages.
 
-Checked as it runs: every page's checksum when it's read, and each record's bucket when it's dealt.
+Checked as it runs: the checksum of each page and of the tally when it's read, and each record's
+bucket when it's dealt. A tally from before there were checksums has none until the next search.
