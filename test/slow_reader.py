@@ -22,10 +22,10 @@ run("search", "s", f"{NAME}=x")
 
 for command in ["search", "status", "tune"]:
     printer = subprocess.Popen(
-        [PROGRAM, command, "s"], stdout=subprocess.PIPE, stderr=subprocess.DEVNULL, bufsize=0
+        [PROGRAM, command, "s"], stdout=subprocess.PIPE, stderr=subprocess.DEVNULL
     )
     try:
-        assert b"nnn" in printer.stdout.read(4096) + printer.stdout.read(4096)
+        assert b"nnn" in printer.stdout.read(8192)
         assert run("add", "s", stdin=f"{NAME}\nw\n") == "added 1 record\n"
         assert run("remove", "s", f"{NAME}=w") == "removed 1 record\n"
         assert printer.poll() is None, f"{command} wasn't held up by its reader"
