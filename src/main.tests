@@ -299,6 +299,21 @@ test "a reshuffle can stop halfway, and a later run finishes it" with scenarios 
   })
 }
 
+test "halfway through a reshuffle, status expects reads between the two layouts'" with scenarios {
+  with_year_searches(() => {
+    expect run_command("tune s --pairs 6 --groups 1").exit_code == 0
+    expect run_command("status s").stdout == """
+      45 records in 16 buckets
+      bits: photographer=2 country=1 year=1
+      1 search by year: 5.00 buckets on average
+      expected reads: 5.00 buckets a search
+      reshuffling to photographer=1 country=1 year=2: 6 of 8 pairs done
+      then expected reads: 4.00 buckets a search
+
+      """
+  })
+}
+
 test "a group has 64 pairs, unless it's given another size" with scenarios {
   scenarios.run(main, autostart: false, () => {
     _ = run_command("create s a=7 b=1")
