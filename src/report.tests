@@ -1,0 +1,55 @@
+import ./layout { Attribute }
+import ./placement { Placement }
+import ./tally { Named }
+
+const attributes: List<Attribute> = [0, 1, 2]
+const hash_count = 16  // An address has four bits, so that's all of a hash that matters.
+
+type Choice = Int where 0 <= it < 3
+type SmallSlot = Int where 0 <= it < 4
+type Pairs = Int where 0 <= it <= 8
+type Searches = List<[Bool; 3]> where 1 <= it.size <= 3
+
+// The buckets that searches by these attributes read, averaged over every hash that they could
+// have.
+fn real_reads(placement: Placement, named: Named) -> F64 {
+  cases = hash_count.pow(named.size)
+  var total = 0
+  for case in 0..cases {
+    var known = List<u32?>.filled(attributes.size, none)
+    for at, attribute in named {
+      known[attribute] = u32(case / hash_count.pow(at) % hash_count)
+    }
+
+    total += placement.buckets(known).size
+  }
+
+  F64(total) / F64(cases)
+}
+
+test "the reads that status gives are those that searches make, at any point of a reshuffle" (
+  widest: Choice,
+  slot: SmallSlot,
+  taker: Choice,
+  pairs: Pairs,
+  choices: Searches,
+) {
+  shares = List.filled_by(3, at => "a{at}={if at == widest { 2 } else { 1 }}")
+  var catalog = Catalog.parse(shares, [])
+  if catalog.placement.layout.handing_over(slot, taker) is some(target) {
+    catalog.placement = catalog.placement.starting(target, slot)
+    for _ in 0..pairs { catalog.placement = catalog.placement.advanced() }
+  }
+
+  tally = Tally { searches: choices.map(chosen => attributes.filter(each => chosen[each])) }
+  lines = status(catalog, tally)
+  var total = 0.0
+  for at, (named, count) in tally.habits() {
+    reads = real_reads(catalog.placement, named)
+    expect lines[2 + at].cut(':').1?.words().first()?.to_float() == reads.to_fixed(2).to_float()
+    total += reads * F64(count)
+  }
+
+  average = total / F64(tally.searches.size)
+  expect lines.has("expected reads: {average.to_fixed(2)} buckets a search")
+}
