@@ -39,6 +39,7 @@
   search. Until then, damage to it is only noticed if it can't be decoded.
 - Bits only move during `tune`. A reshuffle that has begun is finished even if habits have changed
   since, and one that's stopped halfway can stay so for as long as you like.
-- Expected reads count buckets, however many overflow pages each has.
+- Expected reads count buckets, however many overflow pages each has. During a reshuffle they're
+  an average over the values that a search could give, and lie between those of the two layouts.
 - A command that fails on a disk error may still have made its change, whole. It's safe to repeat.
 - The store's file doesn't shrink. Overflow pages that are given up are used again.

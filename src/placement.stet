@@ -68,6 +68,14 @@ pub spec fn Placement.should_read(self, known: [u32?], bucket: Bucket) -> Bool {
   bucket < @layout.bucket_count() and followed.fits(known, bucket, @layout.owners.size)
 }
 
+// The reads to expect, given those of each layout. A search is as likely to read one bucket as
+// another, so each layout counts for the share of the buckets that follow it.
+pub fn Placement.expected(self, reads: fn(Layout) -> Int) -> F64 {
+  under_way = @reshuffle else return F64(reads(@layout))
+  done = F64(under_way.pairs_done) / F64(@layout.bucket_count() / 2)
+  done * F64(reads(under_way.target)) + (1.0 - done) * F64(reads(@layout))
+}
+
 // The two buckets to deal again next, or none if no reshuffle is under way.
 pub fn Placement.next_pair(self) -> (Bucket, Bucket)? {
   under_way = try @reshuffle

@@ -1,31 +1,30 @@
 // Describes a store and its searches for people.
 import ./catalog { Catalog }
 import ./layout { Layout }
+import ./placement { Placement }
 import ./planner { Handover }
-import ./tally { Tally }
+import ./tally { Named, Tally }
 
 pub fn status(catalog: Catalog, tally: Tally) -> List<Text> {
-  layout = catalog.placement.layout
+  placement = catalog.placement
   var lines: List<Text> = [
     "{records(catalog.record_count)} in {catalog.bucket_count()} buckets",
-    "bits: {shares(catalog, layout)}",
+    "bits: {shares(catalog, placement.layout)}",
   ]
 
   for (named, count) in tally.habits() {
     names = named.map(attribute => copy catalog.columns[attribute]).join(" and ")
-    lines.push(
-      "{count.with_noun("search", "searches")} by {names}: {buckets(layout.reads(named))} each"
-    )
+    lines.push("{count.with_noun("search", "searches")} by {names}: {reads_of(named, placement)}")
   }
 
-  lines.push(expected_reads(tally, layout))
-  if catalog.placement.reshuffle is some(under_way) {
+  lines.push(expected_reads(tally, placement))
+  if placement.reshuffle is some(under_way) {
     lines.push(
       "reshuffling to {shares(catalog, under_way.target)}: "
         + "{under_way.pairs_done} of {catalog.bucket_count() / 2} pairs done"
     )
     if not tally.searches.is_empty() {
-      lines.push("then {expected_reads(tally, under_way.target)}")
+      lines.push("then {expected_reads(tally, Placement.settled(under_way.target))}")
     }
   }
 
@@ -33,9 +32,10 @@ pub fn status(catalog: Catalog, tally: Tally) -> List<Text> {
 }
 
 pub fn handover(catalog: Catalog, tally: Tally, chosen: Handover) -> Text {
-  before = average_reads(tally, catalog.placement.layout)
+  before = average_reads(tally, catalog.placement)
+  after = average_reads(tally, Placement.settled(chosen.target))
   "{catalog.columns[chosen.donor]} gives a bit to {catalog.columns[chosen.taker]}: "
-    + "expected reads fall from {before} to {average_reads(tally, chosen.target)}"
+    + "expected reads fall from {before} to {after}"
 }
 
 pub fn no_handover(catalog: Catalog, tally: Tally) -> Text {
@@ -50,20 +50,27 @@ pub fn no_handover(catalog: Catalog, tally: Tally) -> Text {
 
 pub fn records(count: Size) -> Text { count.with_noun("record", "records") }
 
-fn buckets(count: Int) -> Text { count.with_noun("bucket", "buckets") }
+// During a reshuffle, searches by the same attributes differ in how many buckets they read.
+fn reads_of(named: Named, placement: Placement) -> Text {
+  if placement.reshuffle is none {
+    return "{placement.layout.reads(named).with_noun("bucket", "buckets")} each"
+  }
+
+  "{placement.expected(layout => layout.reads(named)).to_fixed(2)} buckets on average"
+}
 
 fn shares(catalog: Catalog, layout: Layout) -> Text {
   names = catalog.attributes()
   List.filled_by(names.size, at => "{names[at]}={layout.share_of(at)}").join(" ")
 }
 
-fn expected_reads(tally: Tally, layout: Layout) -> Text {
+fn expected_reads(tally: Tally, placement: Placement) -> Text {
   if tally.searches.is_empty() { return "no searches are recorded" }
-  "expected reads: {average_reads(tally, layout)} buckets a search"
+  "expected reads: {average_reads(tally, placement)} buckets a search"
 }
 
-fn average_reads(tally: Tally, layout: Layout) -> Text {
+fn average_reads(tally: Tally, placement: Placement) -> Text {
   require not tally.searches.is_empty()
 
-  (F64(tally.reads(layout)) / F64(tally.searches.size)).to_fixed(2)
+  (placement.expected(layout => tally.reads(layout)) / F64(tally.searches.size)).to_fixed(2)
 }
