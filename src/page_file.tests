@@ -131,3 +131,11 @@ test "readers share their turns, but a stream of them doesn't keep a writer out"
   expect waits[1] < 50ms  // The fake disk can take a little time.
   expect 300ms <= waits[2] < 400ms
 }
+
+test "all the readers that are waiting get in before a writer's next turn" {
+  waits = first_waits(
+    [Run { access: :writing, arrival: 0s, turns: 20 }]
+      + List.filled_by(8, n => Run { access: :reading, arrival: 100ms + 1100us * n, turns: 1 })
+  )
+  expect waits[1..].all(wait => 250ms <= wait < 400ms)
+}
