@@ -139,3 +139,16 @@ test "all the readers that are waiting get in before a writer's next turn" {
   )
   expect waits[1..].all(wait => 250ms <= wait < 400ms)
 }
+
+type Millis = Int where 0 <= it < 3000
+type Arrivals = List<Millis> where it.size <= 12
+
+// A reader that comes after the writer has to let the readers before it finish, and then the
+// writer.
+test "however many readers come, and whenever, none waits for two of a writer's turns" (
+  arrivals: Arrivals,
+) {
+  readers = arrivals.map(at => Run { access: :reading, arrival: 1ms * at, turns: 1 })
+  waits = first_waits([Run { access: :writing, arrival: 0s, turns: 8 }] + readers)
+  expect waits.all(wait => wait < 400ms + 400ms + 100ms)  // A waiter only looks now and then.
+}
