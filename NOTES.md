@@ -11,6 +11,9 @@
   follow a change of habit, so it holds the latest 1,000.
 - **Does the file grow more buckets?** The spec only moves bits, so the number of buckets is fixed
   when the store is made, and a full bucket takes overflow pages.
+- **Must runs be served in order when several writers wait?** The locks keep no queue. So with two
+  tunes at once, or a tune and a stream of adds, whoever is waiting races for the next turn, and can
+  lose several times. A queue would need more lock files.
 
 ## Rules that must always hold
 1. A search returns every record that matches, once, and no other, even halfway through a reshuffle.
@@ -20,8 +23,8 @@
 5. Records are added or removed all together or not at all, and a change that was reported stays.
 6. A damaged page, journal or tally is reported. It's never passed off as an answer, and never
    decides which bit moves.
-7. No command holds the store's lock while it prints, and a waiting search gets in between the
-   groups of a reshuffle.
+7. No command holds the store's lock while it prints, and every waiting search gets in between the
+   groups of a reshuffle, unless a second writer is waiting too.
 
 ## Other rules that a user would notice
 - A record is its values: one that's equal in every column to a stored one is skipped. So give

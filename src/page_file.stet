@@ -43,13 +43,14 @@ pub fn PageFile.open(folder: Path, access: Access) -> PageFile {
 
 // A run holds the folder's lock while it waits for the file's. That stops a reshuffle from taking
 // its next turn ahead of a waiting search, and a stream of searches from keeping a writer out.
+// Readers share both locks, so that all those who are waiting get in together.
 fn open_locked(folder: Path, access: Access) -> io.File {
   file = match access {
     :reading => io.open("{folder}/pages")
     :writing => io.open_to_write("{folder}/pages", create: false)
   }
 
-  _gate = io.lock("{folder}/")
+  _gate = io.lock("{folder}/", shared: access is :reading)
   file.lock(shared: access is :reading)
   file
 }

@@ -143,8 +143,7 @@ test "all the readers that are waiting get in before a writer's next turn" {
 type Millis = Int where 0 <= it < 3000
 type Arrivals = List<Millis> where it.size <= 12
 
-// A reader that comes after the writer has to let the readers before it finish, and then the
-// writer.
+// At worst a reader finds the writer waiting for other readers, and sits out their turn and its.
 test "however many readers come, and whenever, none waits for two of a writer's turns" (
   arrivals: Arrivals,
 ) {
