@@ -17,3 +17,12 @@ code=0
 "$PROGRAM" search pictures "$(printf 'title=\377')" 2> err || code=$?
 test "$code" -eq 2
 grep -q "isn't UTF-8" err
+
+# Output that's lost to a full disk is a disk failure, whichever command printed it.
+for command in "create other a=1" "add pictures in.csv" "search pictures" \
+  "remove pictures country=Chad" "status pictures" "tune pictures" "check pictures"; do
+  code=0
+  "$PROGRAM" $command > /dev/full 2> err || code=$?
+  test "$code $(cat err)" = "1 attrhash: standard output: the disk is full" \
+    || { echo "$command exited with $code: $(cat err)"; exit 1; }
+done
