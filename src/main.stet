@@ -71,6 +71,9 @@ fn main() -> u8 {
 }
 
 fn run(command: Command) {
+  // Output that's lost has to fail the command, and a plain print can't.
+  claim never uses Console except [io.with_stdout]
+
   match command {
     :create(folder, attributes, options) => create(folder.path(), attributes, options.fields)
     :add(folder, file) => add(folder.path(), file?.path())
