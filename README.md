@@ -35,7 +35,8 @@ Build it with `stet build -o attrhash`, and then:
 | `check STORE` | Reads the whole store, and reports any damage |
 
 It exits with 1 if the disk fails, 2 for a mistake in the command or its input, and 3 if the store
-is damaged. Commands may run at the same time, and any of them may be killed and run again.
+is damaged. A closed pipe, as after `| head`, ends it quietly with 141. Commands may run at the same
+time, and any of them may be killed and run again.
 
 A bucket starts as one page of 4 KiB, so choose the total bits to make 2^bits pages hold your
 records. Fuller buckets take overflow pages. `add` holds its input in memory and `search` its

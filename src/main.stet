@@ -4,6 +4,7 @@ import io
 import system
 import ./catalog { Catalog }
 import ./chains
+import ./output { print_line }
 import ./placement { Placement }
 import ./problem { Damaged, Refused }
 import ./query { Query }
@@ -91,7 +92,7 @@ fn run(command: Command) {
 fn create(folder: Path, attributes: [Text], fields: [Text]) {
   catalog = Catalog.parse(as_typed(attributes), as_typed(fields))
   store.create(folder, catalog)
-  Console.print("created {Int(catalog.bucket_count()).with_noun("bucket", "buckets")}")
+  print_line("created {Int(catalog.bucket_count()).with_noun("bucket", "buckets")}")
 }
 
 fn add(folder: Path, file: Path?) {
@@ -102,7 +103,7 @@ fn add(folder: Path, file: Path?) {
   offered = records.size
   added = opened.add(records)
   repeats = if added < offered { ", and skipped {offered - added} already there" } else { "" }
-  Console.print("added {report.records(added)}{repeats}")
+  print_line("added {report.records(added)}{repeats}")
 }
 
 fn search(folder: Path, terms: [Text]) {
@@ -144,7 +145,7 @@ fn remove(folder: Path, terms: [Text]) {
 
   opened = Store.open(folder, :writing)
   query = Query.parse(opened.catalog.columns, as_typed(terms))
-  Console.print("removed {report.records(opened.remove(query))}")
+  print_line("removed {report.records(opened.remove(query))}")
 }
 
 fn check(folder: Path) {
@@ -153,14 +154,14 @@ fn check(folder: Path) {
   _ = tally.load(folder, opened.catalog.attribute_count())
   records = report.records(opened.catalog.record_count)
   _ = take opened
-  Console.print("sound: {records}, and {fullest} in the fullest bucket")
+  print_line("sound: {records}, and {fullest} in the fullest bucket")
 }
 
 fn status(folder: Path) {
   opened = Store.open(folder, :reading)
   lines = report.status(opened.catalog, tally.load(folder, opened.catalog.attribute_count()))
   _ = take opened
-  for line in lines { Console.print(line) }
+  for line in lines { print_line(line) }
 }
 
 // Whether a query was parsed from these terms, for this store's columns.

@@ -1,5 +1,6 @@
 // Moves bits until no move saves reads. Each group of buckets is a turn of its own at the store, so
 // other commands carry on in between, and a later run can finish what this one began.
+import ./output { print_line }
 import ./planner { Census }
 import ./report
 import ./store { Store }
@@ -15,7 +16,7 @@ pub fn tune(folder: Path, pairs_per_group: Int, max_groups: Int?) {
       groups_done += 1
     } else if census is some(counted) {
       decision = start_best_handover(opened, folder, counted)
-      Console.print(decision.explanation)
+      print_line(decision.explanation)
       if not decision.has_started { return }
     } else {
       // This reads every bucket, so it shares its turn with searches.
