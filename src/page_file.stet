@@ -99,6 +99,21 @@ pub fn PageFile.trim(self, count: PageNumber) {
 pub fn PageFile.commit(edit self) {
   require @access is :writing
 
+  // No change is left out, and only a page past the end of the file goes without the journal.
+  claim if succeeds {
+    every number, changed in old @changes {
+      (any overwrite(_, _, journal) returned _ { journal.pages.get(number) == changed })
+        or (any extend(_, end, pages) returned _ {
+          offset_of(number) >= end and pages.get(number) == changed
+        })
+    }
+  }
+
+  claim before extend(_, end, _) { last io.File.size returned size and end == size }
+  claim before extend(_, _, _) { not overwrite called }
+  claim overwrite.calls.size <= 1
+  claim never uses io.File.write_at except [extend, overwrite]
+
   if @changes.is_empty() { return }
   var changes = replace(edit @changes, Map())
 
@@ -106,15 +121,27 @@ pub fn PageFile.commit(edit self) {
   // means that a disk with no room for them refuses the change before it has happened.
   end = @file.size()
   if changes.any((number, _) => offset_of(number) >= end) {
-    for number, changed in changes {
-      if offset_of(number) >= end { @file.write_at(offset_of(number), padded(changed)) }
-    }
-
-    @file.sync()
+    extend(@file, end, changes)
     changes.retain((number, _) => offset_of(number) < end)
   }
 
   overwrite(@folder, @file, Journal { pages: changes })
+}
+
+// Writes those of the pages that lie past the end of the file, and makes them durable.
+fn extend(file: io.File, end: Size, pages: Changes) {
+  claim before io.File.write_at(_, at, _) { at >= end and not io.File.sync called }
+  claim if succeeds {
+    io.File.sync(file) returned _ and every number, changed in pages {
+      if offset_of(number) >= end { was_written(file, number, changed) }
+    }
+  }
+
+  for number, changed in pages {
+    if offset_of(number) >= end { file.write_at(offset_of(number), padded(changed)) }
+  }
+
+  file.sync()
 }
 
 fn overwrite(folder: Path, file: io.File, journal: Journal) {
@@ -126,9 +153,15 @@ fn overwrite(folder: Path, file: io.File, journal: Journal) {
       }
   }
 
-  // The journal is only removed once the pages that were written have been synced.
-  claim before io.remove(_, _) { io.File.sync returned _ }
+  // The journal is only removed once all its pages have been written, and then synced.
+  claim before io.remove(removed, _) {
+    io.save(removed) returned _
+      and io.File.sync(file) returned _
+      and every number, changed in journal.pages { was_written(file, number, changed) }
+  }
+
   claim before io.File.write_at(_, _, _) { not io.File.sync called }
+  claim if succeeds { io.remove returned _ }
 
   io.save("{folder}/journal", bytes.encode(journal))
   for number, changed in journal.pages { file.write_at(offset_of(number), padded(changed)) }
@@ -137,6 +170,10 @@ fn overwrite(folder: Path, file: io.File, journal: Journal) {
   // If a power cut brings the journal back, it only repeats what the file has. The next commit
   // replaces it for good before it overwrites anything.
   io.remove("{folder}/journal", durable: false)
+}
+
+spec fn was_written(file: io.File, number: PageNumber, changed: Unpadded) -> Bool {
+  io.File.write_at(file, offset_of(number), padded(changed)) returned _
 }
 
 fn offset_of(number: PageNumber) -> Int { Int(number) * page_size }
