@@ -5,6 +5,7 @@ import system
 import ./catalog { Catalog }
 import ./chains
 import ./output { print_line }
+import ./page_file { PageFile }
 import ./placement { Placement }
 import ./problem { Damaged, Refused }
 import ./query { Query }
@@ -29,6 +30,18 @@ claim never uses Store.commit except [
 
 claim never uses chains.Chains.write except [Store.write_bucket, Store.commit]
 claim never uses chains.Chains.commit except [Store.commit]
+
+// Nothing gets around those by way of the pages, or of the store's files.
+claim never uses PageFile.write except [chains.Chains.write, chains.Chains.commit]
+
+claim never uses files except [
+  files.read,
+  page_file.create,
+  page_file.open_locked,
+  PageFile.commit,
+  PageFile.trim,
+  tally.save_search,
+]
 
 // Keeps records in a hash file whose addresses mix bits from several attributes.
 type Command =
