@@ -53,6 +53,10 @@ pub fn Catalog.home_of(self, record: [Text]) -> Bucket {
 pub fn Catalog.buckets_for(self, query: Query) -> List<Bucket> {
   require query.values.size == @columns.size
   claim every bucket in result { @placement.should_read(@known_to(query), bucket) }
+  claim every bucket in 0..@bucket_count() {
+    if @placement.should_read(@known_to(query), bucket) { result.has(bucket) }
+  }
+
   claim every i in 0..result.size {
     every j in 0..i { result[j] != result[i] }
   }
