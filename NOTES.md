@@ -11,6 +11,14 @@
   follow a change of habit, so it holds the latest 1,000.
 - **Does the file grow more buckets?** The spec only moves bits, so the number of buckets is fixed
   when the store is made, and a full bucket takes overflow pages.
+- **Should a reshuffle be finished if it no longer saves reads?** The saving is judged once, when it
+  starts. If it's stopped halfway and habits change, the next `tune` still finishes it, and may then
+  move a bit back. The alternative is to deal the pairs that are done back again.
+- **Should a tally from before checksums be trusted?** Here it is, so that an upgrade keeps the
+  searches. But one flipped bit in it can pass `check` and make `tune` move a bit the wrong way,
+  though no record is harmed. The alternative is to call it damaged, and have its owner remove it.
+- **Must an earlier build read today's tally?** A build from before checksums can't: its `status`
+  and `tune` exit with 3, and its searches aren't recorded, until the file `tally` is removed.
 - **Must runs be served in order when several writers wait?** The locks keep no queue. So with two
   tunes at once, or a tune and a stream of adds, whoever is waiting races for the next turn, and can
   lose several times. A queue would need more lock files.
@@ -22,7 +30,7 @@
 4. Each record lives in exactly one bucket after any kill, power cut or disk failure.
 5. Records are added or removed all together or not at all, and a change that was reported stays.
 6. A damaged page, journal or tally is reported. It's never passed off as an answer, and never
-   decides which bit moves.
+   decides which bit moves. The one exception is a tally from before checksums.
 7. No command holds the store's lock while it prints, and every waiting search gets in between the
    groups of a reshuffle, unless a second writer is waiting too.
 
@@ -33,6 +41,8 @@
 - A search prints its records sorted by their columns as text, so the order is the same in any layout.
 - A search or a remove names a column at most once. A name can't be empty, have a `=` in it or
   start with a `-`.
+- For `create`, a folder that has only hidden files counts as empty. They're left alone.
+- A CSV file that's missing, or a store's path that isn't a folder, exits with 1 like a disk error.
 - One bad row keeps a whole `add` out.
 - Removes aren't tallied, and nor are searches that name no attribute, since no layout helps those.
 - If the tally can't be saved, a search still answers and exits with 0, and says so on standard
@@ -40,9 +50,10 @@
 - A damaged tally stops `status`, `check` and `tune` with exit code 3, but no search, add or remove.
 - A tally that was saved before tallies had checksums is still read, and gets one at the next
   search. Until then, damage to it is only noticed if it can't be decoded.
-- Bits only move during `tune`. A reshuffle that has begun is finished even if habits have changed
-  since, and one that's stopped halfway can stay so for as long as you like.
+- Bits only move during `tune`. A reshuffle that's stopped halfway can stay so for as long as you
+  like.
 - Expected reads count buckets, however many overflow pages each has. During a reshuffle they're
   an average over the values that a search could give, and lie between those of the two layouts.
 - A command that fails on a disk error may still have made its change, whole. It's safe to repeat.
+  That includes output that can't be written.
 - The store's file doesn't shrink. Overflow pages that are given up are used again.

@@ -40,7 +40,8 @@ time, and any of them may be killed and run again.
 
 A bucket starts as one page of 4 KiB, so choose the total bits to make 2^bits pages hold your
 records. Fuller buckets take overflow pages. `add` holds its input in memory and `search` its
-answer, at about five times their size as CSV.
+answer, at about 200 bytes a record for four short columns. That can be 20 times their size as CSV.
+Any command holds the whole of a bucket that it reads.
 
 ## How it works
 Bit n of an address is bit n of its owner's hash (src/layout.stet). When a bit changes hands, a
@@ -76,8 +77,9 @@ out in no bucket but its own, at most once. Each change is proved to leave it so
   saves the most.
 - Every attribute always has a bit.
 
-**The journal.** The function that overwrites pages only writes what it has first saved in the
-journal, and removes the journal only after a sync that follows its writes.
+**The journal.** A commit that succeeds has written every changed page, and then synced the file. It
+only overwrites a page with what it has first saved in one journal, and only removes that after the
+sync. Finding the journal again after a kill is only tested.
 
 The proofs about records stop at the chains of pages below, and at the command's input and output
 above. They say what a command does if it succeeds, and not that it will.
@@ -94,7 +96,7 @@ above. They say what a command does if it succeeds, and not that it will.
 - That the tally's file keeps the latest 1,000 searches.
 - Which bits a taker can use: the census of its values, and the rule that half its groups must split.
 - Reading the arguments, CSV in and out, the order of a search's answer, the counts of records, the
-  reports, and the reuse of overflow pages.
+  reports, the reads to expect during a reshuffle, and the reuse of overflow pages.
 
 Checked as it runs: the checksum of each page and of the tally when it's read, and each record's
 bucket when it's dealt. A tally from before there were checksums has none until the next search.
