@@ -1,24 +1,12 @@
 # Notes
 
 ## Open questions about the spec
-- **May an attribute lose its last bit?** The spec builds the address from "some hashed bits of
-  every attribute", so here it may not, even if nobody searches by it.
-- **Should a bit move when that saves bucket reads but no work?** Counted in buckets, the best
-  layout for searches by orientation gives it nearly every bit, and so piles the whole file into
-  two or three buckets. The spec says "only if", so here a saving isn't enough: the taker's present
-  bits sort its stored values into groups, and the new bit must split at least half of those.
-- **Which searches are "the recorded searches"?** A tally that never forgot would be ever slower to
-  follow a change of habit, so it holds the latest 1,000.
-- **Does the file grow more buckets?** The spec only moves bits, so the number of buckets is fixed
-  when the store is made, and a full bucket takes overflow pages.
 - **Should a reshuffle be finished if it no longer saves reads?** The saving is judged once, when it
   starts. If it's stopped halfway and habits change, the next `tune` still finishes it, and may then
   move a bit back. The alternative is to deal the pairs that are done back again.
 - **Should a tally from before checksums be trusted?** Here it is, so that an upgrade keeps the
   searches. But one flipped bit in it can pass `check` and make `tune` move a bit the wrong way,
   though no record is harmed. The alternative is to call it damaged, and have its owner remove it.
-- **Must an earlier build read today's tally?** A build from before checksums can't: its `status`
-  and `tune` exit with 3, and its searches aren't recorded, until the file `tally` is removed.
 - **Must runs be served in order when several writers wait?** The locks keep no queue. So with two
   tunes at once, or a tune and a stream of adds, whoever is waiting races for the next turn, and can
   lose several times. A queue would need more lock files.
@@ -35,6 +23,12 @@
    groups of a reshuffle, unless a second writer is waiting too.
 
 ## Other rules that a user would notice
+- An attribute never loses its last bit, even if nobody searches by it.
+- Saving reads isn't enough to start a reshuffle. The taker's present bits sort its stored values
+  into groups, and the new bit must split at least half of those.
+- "The recorded searches" are the latest 1,000.
+- The number of buckets is fixed when the store is made.
+- An earlier build needn't read what this one writes.
 - A record is its values: one that's equal in every column to a stored one is skipped. So give
   pictures a field, such as a file name, that tells them apart.
 - Values match byte for byte, with no trimming or change of case. `NAME=` matches an empty value.
