@@ -33,6 +33,14 @@ fn refusal(message: Str) -> CommandResult {
   CommandResult { exit_code: 2, stderr: "attrhash: {message}\n" }
 }
 
+fn damaged_tally() -> CommandResult {
+  CommandResult {
+    exit_code: 3,
+    stderr: "attrhash: the store is damaged: "
+      + "the file tally can't be read. Remove it to start a new one\n",
+  }
+}
+
 test "a search prints the matching records in order, and says what it read" with scenarios {
   with_store(() => {
     expect run_command("search s year=1956 country=Mali") == CommandResult {
@@ -129,11 +137,7 @@ test "no command trusts a damaged tally, and removing it starts a new one" with 
     write_file("s/tally", if each(true, false) { saved } else { copy "scribble".bytes })
 
     for command in ["check s", "status s", "tune s"] {
-      expect run_command(command) == CommandResult {
-        exit_code: 3,
-        stderr: "attrhash: the store is damaged: "
-          + "the file tally can't be read. Remove it to start a new one\n",
-      }
+      expect run_command(command) == damaged_tally()
     }
 
     scenarios.remove_file("s/tally")
@@ -142,18 +146,20 @@ test "no command trusts a damaged tally, and removing it starts a new one" with 
   })
 }
 
-test "a tally from before checksums is kept, and the next search gives it one" with scenarios {
+test "a tally with no checksum is damaged, and no search gives it one" with scenarios {
   scenarios.run(main, autostart: false, () => {
     _ = run_command("create s a=2 b=2")
-    write_file("s/tally", [0x81, 0xf0, 0x80, 0x62, 0x41, 0x00, 0x41, 0x00])
-    expect run_command("status s").stdout.contains("2 searches by a")
-    _ = run_command("search s a=1")
-    expect run_command("status s").stdout.contains("3 searches by a")
-
-    var saved = read_file_bytes("s/tally") else panic("the search was recorded")
-    saved[saved.size - 1] ^= 1
+    var saved: List<u8> = [0x81, 0xf0, 0x80, 0x62, 0x41, 0x00, 0x41, 0x00]  // Two searches by a.
+    saved[7] ^= each(0, 1)
     write_file("s/tally", saved)
-    expect run_command("check s").exit_code == 3
+    for command in ["check s", "status s", "tune s"] {
+      expect run_command(command) == damaged_tally()
+    }
+
+    outcome = run_command("search s a=1")
+    expect outcome.exit_code == 0
+    expect outcome.stderr.starts_with("attrhash: this search wasn't recorded: the file tally")
+    expect read_file_bytes("s/tally") == saved
   })
 }
 
