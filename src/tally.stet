@@ -82,6 +82,10 @@ pub fn save_search(folder: Path, attribute_count: Size, named: Named) {
 }
 
 fn decode(saved: [u8], attribute_count: Size) -> Tally {
+  // No file is believed unless it ends with the checksum of all the rest.
+  spec end = saved.size - checksum_size
+  claim if succeeds { end >= 0 and saved.le32(end) == crc.crc32(0, saved[..end]) }
+
   if checked_contents(saved) is some(encoded)
       and bytes.try_decode<Tally>(encoded) is some(tally)
       and tally.searches.all(named => named.all(attribute => attribute < attribute_count)) {

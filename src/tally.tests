@@ -31,3 +31,10 @@ test "a change to any byte of the file is noticed, and so is a change to its siz
 
   expect decode(saved + [0], 20) fails Damaged { .. }
 }
+
+test "no part of the file passes for the whole" {
+  saved = with_checksum(bytes.encode(Tally { searches: [[0], [0, 1], [0]] }))
+  for start in 1..saved.size {
+    for end in start..=saved.size { expect decode(saved[start..end], 20) fails Damaged { .. } }
+  }
+}
