@@ -4,9 +4,6 @@
 - **Should a reshuffle be finished if it no longer saves reads?** The saving is judged once, when it
   starts. If it's stopped halfway and habits change, the next `tune` still finishes it, and may then
   move a bit back. The alternative is to deal the pairs that are done back again.
-- **Should a tally from before checksums be trusted?** Here it is, so that an upgrade keeps the
-  searches. But one flipped bit in it can pass `check` and make `tune` move a bit the wrong way,
-  though no record is harmed. The alternative is to call it damaged, and have its owner remove it.
 - **Must runs be served in order when several writers wait?** The locks keep no queue. So with two
   tunes at once, or a tune and a stream of adds, whoever is waiting races for the next turn, and can
   lose several times. A queue would need more lock files.
@@ -18,7 +15,7 @@
 4. Each record lives in exactly one bucket after any kill, power cut or disk failure.
 5. Records are added or removed all together or not at all, and a change that was reported stays.
 6. A damaged page, journal or tally is reported. It's never passed off as an answer, and never
-   decides which bit moves. The one exception is a tally from before checksums.
+   decides which bit moves.
 7. No command holds the store's lock while it prints, and every waiting search gets in between the
    groups of a reshuffle, unless a second writer is waiting too.
 
@@ -42,8 +39,7 @@
 - If the tally can't be saved, a search still answers and exits with 0, and says so on standard
   error. Removing the store's file `tally` starts a new one.
 - A damaged tally stops `status`, `check` and `tune` with exit code 3, but no search, add or remove.
-- A tally that was saved before tallies had checksums is still read, and gets one at the next
-  search. Until then, damage to it is only noticed if it can't be decoded.
+  One with no checksum, as early builds wrote, is damaged too.
 - Bits only move during `tune`. A reshuffle that's stopped halfway can stay so for as long as you
   like.
 - Expected reads count buckets, however many overflow pages each has. During a reshuffle they're

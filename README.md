@@ -99,4 +99,4 @@ above. They say what a command does if it succeeds, and not that it will.
   reports, the reads to expect during a reshuffle, and the reuse of overflow pages.
 
 Checked as it runs: the checksum of each page and of the tally when it's read, and each record's
-bucket when it's dealt. A tally from before there were checksums has none until the next search.
+bucket when it's dealt.

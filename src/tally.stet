@@ -11,7 +11,7 @@ import ./query { Query }
 
 pub const remembered_searches = 1000
 
-const marker = "tally\n"  // No encoded tally starts with this.
+const marker = "tally\n"
 const checksum_size = 4
 
 pub type Named = List<Attribute>  // The attributes that one search named, in rising order.
@@ -101,12 +101,11 @@ fn with_checksum(encoded: [u8]) -> List<u8> {
   saved
 }
 
-// Returns none if the checksum is wrong. A file from before there were checksums has no marker
-// either, and is taken as it is.
+// Returns none if the marker or the checksum is missing or wrong.
 fn checked_contents(saved: [u8]) -> [u8]? {
   claim never panics
 
-  if not saved.starts_with(marker) { return saved }
+  if not saved.starts_with(marker) { return none }
   end = saved.size - checksum_size
   if saved.le32(end) != crc.crc32(0, saved[..end]) { return none }
   saved.slice(marker.size, end)
