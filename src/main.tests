@@ -193,8 +193,10 @@ test "mistakes are explained" with scenarios {
       == refusal("each attribute needs at least 1 bit, and they can share 20")
     expect run_command("search t") == refusal("there's no store in t")
     expect run_command("search s Mali") == refusal(`"Mali" isn't NAME=VALUE`)
-    expect run_command("add s nothing.csv")
-      == CommandResult { exit_code: 1, stderr: "attrhash: nothing.csv: no such file or folder\n" }
+    expect run_command("add s nothing.csv") == refusal("nothing.csv: no such file or folder")
+    expect run_command("add s s") == refusal("s: it's a folder")
+    expect run_command("status more.csv") == refusal("there's no store in more.csv")
+    expect run_command("create more.csv a=1") == refusal("more.csv: it isn't a folder")
     expect run_command("--help").stdout.contains("usage")
   })
 }
