@@ -201,6 +201,39 @@ test "mistakes are explained" with scenarios {
   })
 }
 
+// Each place that a path can go is marked PATH.
+const path_takers: List<Text> = [
+  "create PATH a=1", "add PATH more.csv", "add s PATH", "search PATH", "remove PATH year=1",
+  "status PATH", "tune PATH", "check PATH",
+]
+
+test "on a sound disk, any wrong path is refused by name, whatever is there" with scenarios {
+  with_store(() => {
+    write_file("plain", "text")
+    write_file("site/pages/index", "text")
+    for path in ["nothing", "nothing/below", "plain", "plain/", "plain/below", "site"] {
+      for command in path_takers {
+        is_right = (command.starts_with("create") and path.starts_with("nothing"))
+          or (command == "add s PATH" and path == "plain")
+        if is_right { continue }
+        outcome = run_command(command.replace("PATH", path))
+        expect outcome.exit_code == 2 and outcome.stdout == "" and outcome.stderr.contains(path)
+      }
+    }
+
+    expect read_file_bytes("plain")?.utf8() == "text"
+  })
+}
+
+test "a path that's right but can't be read is a disk error" with scenarios {
+  with_store(() => {
+    name = each("more.csv", "s/pages")
+    scenarios.main_host().edit_disk(disk => disk.denied.push(name))
+    expect run_command("add s more.csv")
+      == CommandResult { exit_code: 1, stderr: "attrhash: {name}: access is denied\n" }
+  })
+}
+
 test "whatever fails, a store is made whole or not at all" with scenarios {
   scenarios.run(main, autostart: false, () => check_all_or_nothing(create_command, reads: [
     "search s",
