@@ -33,7 +33,8 @@
 - A search or a remove names a column at most once. A name can't be empty, have a `=` in it or
   start with a `-`.
 - For `create`, a folder that has only hidden files counts as empty. They're left alone.
-- A CSV file that's missing, or a store's path that isn't a folder, exits with 1 like a disk error.
+- A CSV that's missing or is a folder, or a STORE that's a plain file, exits with 2 and names the
+  path. One that can't be read, as when access is denied, exits with 1.
 - One bad row keeps a whole `add` out.
 - Removes aren't tallied, and nor are searches that name no attribute, since no layout helps those.
 - If the tally can't be saved, a search still answers and exits with 0, and says so on standard

@@ -7,7 +7,7 @@ import ./chains
 import ./output { print_line }
 import ./page_file { PageFile }
 import ./placement { Placement }
-import ./problem { Damaged, Refused }
+import ./problem { Damaged, Refused, refusing_wrong_path }
 import ./query { Query }
 import ./report
 import ./sheet
@@ -110,7 +110,7 @@ fn create(folder: Path, attributes: [Text], fields: [Text]) {
 
 fn add(folder: Path, file: Path?) {
   // The input comes before the lock, since it may be piped from a search of the same store.
-  input = io.reader_or_stdin(file).read_all()
+  input = refusing_wrong_path(() => io.reader_or_stdin(file).read_all())
   opened = Store.open(folder, :writing)
   records = sheet.parse(input, opened.catalog.columns)
   offered = records.size

@@ -6,7 +6,7 @@
 import bytes { Bytes }
 import io
 import ./page { Image, Page, PageNumber, Unpadded, padded, page_size }
-import ./problem { Damaged, Refused }
+import ./problem { Damaged, Refused, refusing_wrong_path }
 
 pub type Access = reading | writing
 
@@ -20,7 +20,7 @@ pub type PageFile { folder: Path, file: io.File, access: Access, changes: Change
 
 // Makes the file, in a folder that's new or has nothing in it. It appears whole or not at all.
 pub fn create(folder: Path, count: PageNumber, image_of: fn(PageNumber) -> Image) {
-  io.make_folders(folder)
+  refusing_wrong_path(() => io.make_folders(folder))
   _gate = io.lock("{folder}/")
 
   // An earlier try that was killed may have left a hidden file.
@@ -32,10 +32,11 @@ pub fn create(folder: Path, count: PageNumber, image_of: fn(PageNumber) -> Image
 }
 
 pub fn PageFile.open(folder: Path, access: Access) -> PageFile {
-  file = open_locked(folder, access) catch io.Error { reason: :missing, .. } {
+  if io.stat("{folder}/pages")?.kind != :file {
     fail Refused { why: "there's no store in {folder.display()}" }
   }
 
+  file = open_locked(folder, access)
   var pages = PageFile { folder, file, access, changes: read_journal(folder) }
   if access is :writing { pages.commit() }
   pages
