@@ -140,6 +140,14 @@ test "all the readers that are waiting get in before a writer's next turn" {
   expect waits[1..].all(wait => 250ms <= wait < 400ms)
 }
 
+test "a reader gets in after the turn that's under way, however many writers are waiting" {
+  waits = first_waits(
+    List.filled_by(4, n => Run { access: :writing, arrival: 20ms * n, turns: 5 })
+      + [Run { access: :reading, arrival: 100ms, turns: 1 }]
+  )
+  expect 250ms <= waits[4] < 400ms
+}
+
 type Millis = Int where 0 <= it < 3000
 type Arrivals = List<Millis> where it.size <= 12
 
