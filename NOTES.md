@@ -4,9 +4,6 @@
 - **Should a reshuffle be finished if it no longer saves reads?** The saving is judged once, when it
   starts. If it's stopped halfway and habits change, the next `tune` still finishes it, and may then
   move a bit back. The alternative is to deal the pairs that are done back again.
-- **Must runs be served in order when several writers wait?** The locks keep no queue. So with two
-  tunes at once, or a tune and a stream of adds, whoever is waiting races for the next turn, and can
-  lose several times. A queue would need more lock files.
 
 ## Rules that must always hold
 1. A search returns every record that matches, once, and no other, even halfway through a reshuffle.
@@ -17,7 +14,7 @@
 6. A damaged page, journal or tally is reported. It's never passed off as an answer, and never
    decides which bit moves.
 7. No command holds the store's lock while it prints, and every waiting search gets in between the
-   groups of a reshuffle, unless a second writer is waiting too.
+   groups of a reshuffle. A search waits for one writer's turn at most, however many are waiting.
 
 ## Other rules that a user would notice
 - An attribute never loses its last bit, even if nobody searches by it.
@@ -25,6 +22,8 @@
   into groups, and the new bit must split at least half of those.
 - "The recorded searches" are the latest 1,000.
 - The number of buckets is fixed when the store is made.
+- Writers are served in any order among themselves. The first makes two empty folders in the store,
+  `.gate` and `.next-writer`, which only serve as locks.
 - An earlier build needn't read what this one writes.
 - A record is its values: one that's equal in every column to a stored one is skipped. So give
   pictures a field, such as a file name, that tells them apart.

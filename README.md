@@ -89,9 +89,9 @@ above. They say what a command does if it succeeds, and not that it will.
   a change is whole or absent after a kill, a power cut or a disk error. Simulations try those at
   each file operation, a script kills real reshuffles, and generated histories are compared with a
   plain set.
-- That commands which run at the same time don't disturb each other, that a writer and any
-  number of searches take fair turns, and that a slow reader of `search`, `status` or `tune` holds
-  up no writer.
+- That commands which run at the same time don't disturb each other, that a search waits for one
+  writer's turn at most, that searches can't keep a writer out, and that a slow reader of `search`,
+  `status` or `tune` holds up no writer.
 - That damage to a page, the journal or the tally is reported, by `check` too.
 - That the tally's file keeps the latest 1,000 searches.
 - Which bits a taker can use: the census of its values, and the rule that half its groups must split.

@@ -42,17 +42,45 @@ pub fn PageFile.open(folder: Path, access: Access) -> PageFile {
   pages
 }
 
-// A run holds the folder's lock while it waits for the file's. That stops a reshuffle from taking
-// its next turn ahead of a waiting search, and a stream of searches from keeping a writer out.
-// Readers share both locks, so that all those who are waiting get in together.
+// A turn is a lock on the file of pages. Locks keep no queue, and a waiter only looks now and then,
+// so a run takes others while it waits. They're on folders, which any user who can read may lock.
+//
+// - The store's own: readers share it until they're in. No writer goes ahead until it's free, so a
+//   reader waits for one writer's turn at most.
+// - .gate: a writer that has gone ahead holds it until it's in. Later readers wait behind that, so
+//   a stream of them can't keep it out.
+// - .next-writer: all the writers but one wait here, out of the readers' way.
 fn open_locked(folder: Path, access: Access) -> io.File {
-  file = match access {
-    :reading => io.open("{folder}/pages")
-    :writing => io.open_to_write("{folder}/pages", create: false)
+  match access {
+    :reading => open_shared(folder)
+    :writing => open_alone(folder)
   }
+}
 
-  _gate = io.lock("{folder}/", shared: access is :reading)
-  file.lock(shared: access is :reading)
+fn open_shared(folder: Path) -> io.File {
+  file = io.open("{folder}/pages")
+  _waiting = io.lock("{folder}/", shared: true)
+
+  // The disk may be read-only, so it's left to the first writer to make the gate.
+  if io.exists("{folder}/.gate") { _passing = io.lock("{folder}/.gate/", shared: true) }
+  file.lock(shared: true)
+  file
+}
+
+fn open_alone(folder: Path) -> io.File {
+  file = io.open_to_write("{folder}/pages", create: false)
+  io.make_folders("{folder}/.gate", durable: false)
+  io.make_folders("{folder}/.next-writer", durable: false)
+  _next_writer = io.lock("{folder}/.next-writer/")
+
+  // Sit out the last writer's turn, and then let in the readers that came during it.
+  file.lock(shared: true)
+  file.unlock()
+  no_reader_waits = io.lock("{folder}/")
+  _gate = io.lock("{folder}/.gate/")
+  _ = take no_reader_waits
+
+  file.lock()
   file
 }
 

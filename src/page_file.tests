@@ -1,4 +1,5 @@
 import clock { FakeRandom }
+import file_details
 import sim
 import system { FakeDisk }
 import tasks
@@ -26,7 +27,7 @@ test "a commit changes the pages that were written, and leaves no journal" {
   create_old()
   change()
   expect [text_of(0), text_of(1), text_of(2), text_of(3)] == ["new", "old", "new", "new"]
-  expect io.list_names("store") == ["pages"]
+  expect io.list_names("store") == [".gate", ".next-writer", "pages"]
   expect text_of(4) fails Damaged { what: "page 4 is missing" }
 }
 
@@ -94,6 +95,15 @@ test "a store is only made in an empty folder, and only opened where there is on
   expect text_of(0, each(Access.all)) fails Refused { why: "there's no store in store" }
   create_old()
   expect create_old() fails Refused { why: "store isn't empty" }
+}
+
+test "a reader makes no locks, and a writer can use those that it may only read" {
+  create_old()
+  expect text_of(0) == "old" and io.list_names("store") == ["pages"]
+  expect text_of(0, :writing) == "old"
+  for name in [".gate", ".next-writer"] { file_details.chmod("store/{name}", 0o555) }
+  change()
+  expect text_of(0) == "new"
 }
 
 // A run that arrives at some time, and then takes turns with no pause between them.
