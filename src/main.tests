@@ -397,3 +397,84 @@ test "searches, adds and two reshuffles can run at the same time" with scenarios
     expect run_command("status s").stdout.contains("year=2\n3 searches by year")
   })
 }
+
+const shapes = """
+  orientation,year,title
+  portrait,1932,Night view
+  landscape,1935,Newsstand
+  portrait,1925,The giant
+  landscape,1931,Organist
+  portrait,1954,Approaching shadow
+  portrait,1979,Iguanas
+  portrait,1956,Two women
+  landscape,1959,Odalisque
+  square,1937,Portrait of space
+  square,1956,Store front
+
+  """
+
+fn output_of(command: Str, input: Str = "") -> Text {
+  outcome = run_command(command, input: input)
+  expect outcome.exit_code == 0
+  outcome.stdout
+}
+
+// Runs a scene on the store p, where a search by year has led to five pairs of a reshuffle.
+fn with_stopped_reshuffle(scene: fn()) {
+  scenarios.run(main, autostart: false, () => {
+    expect output_of("create p orientation=2 year=2 --field title") == "created 16 buckets\n"
+    expect output_of("add p", shapes) == "added 10 records\n"
+    expect output_of("search p year=1956")
+      == "orientation,year,title\nportrait,1956,Two women\nsquare,1956,Store front\n"
+    expect output_of("tune p --pairs 5 --groups 1") == """
+      orientation gives a bit to year: expected reads fall from 4.00 to 2.00
+      10 records in 16 buckets
+      bits: orientation=2 year=2
+      1 search by year: 2.75 buckets on average
+      expected reads: 2.75 buckets a search
+      reshuffling to orientation=1 year=3: 5 of 8 pairs done
+      then expected reads: 2.00 buckets a search
+
+      """
+    scene()
+  })
+}
+
+const keeps_its_bit = "orientation keeps its bit: giving it to year no longer saves reads\n"
+const will_undo = "that no longer saves reads, so tune will undo it\n"
+
+test "tune undoes a reshuffle that no longer saves reads" with scenarios {
+  with_stopped_reshuffle(() => {
+    expect output_of("search p orientation=square")
+      == "orientation,year,title\nsquare,1937,Portrait of space\nsquare,1956,Store front\n"
+    expect output_of("tune p --pairs 2 --groups 1")
+      == """
+        10 records in 16 buckets
+        bits: orientation=2 year=2
+        1 search by orientation: 5.50 buckets on average
+        1 search by year: 3.25 buckets on average
+        expected reads: 4.38 buckets a search
+        reshuffling to orientation=1 year=3: 3 of 8 pairs done
+
+        """
+        + will_undo
+    expect output_of("tune p") == keeps_its_bit + """
+      no move would lower the reads
+      10 records in 16 buckets
+      bits: orientation=2 year=2
+      1 search by orientation: 4 buckets each
+      1 search by year: 4 buckets each
+      expected reads: 4.00 buckets a search
+
+      """
+  })
+}
+
+test "a damaged tally stops a reshuffle where it is" with scenarios {
+  with_stopped_reshuffle(() => {
+    before = read_file_bytes("p/pages")
+    write_file("p/tally", "scribble")
+    expect run_command("tune p") == damaged_tally()
+    expect read_file_bytes("p/pages") == before
+  })
+}
