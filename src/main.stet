@@ -20,6 +20,13 @@ claim before Placement.starting(placement, target, _) {
   last tally.load returned searches and searches.reads(target) < searches.reads(placement.layout)
 }
 
+// No pair that's dealt raises the reads to expect, for a tally that was loaded in the same turn.
+claim before Placement.advanced(placement) {
+  (after Store.open returned _ { tally.load returned _ })
+    and last tally.load returned searches
+    and searches.weighted_reads(placement.advanced()) <= searches.weighted_reads(placement)
+}
+
 // Records only change by way of the methods that have claims about what they commit.
 claim never uses Store.commit except [
   Store.add,

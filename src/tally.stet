@@ -6,6 +6,7 @@ import crc
 import io
 import ./catalog { Catalog, reads_are_counted_truly }
 import ./layout { Attribute, Layout }
+import ./placement { Placement }
 import ./problem { Damaged }
 import ./query { Query }
 
@@ -34,6 +35,14 @@ pub fn Tally.reads(self, layout: Layout) -> Int {
   claim result == @searches.sum(named => 1 << layout.owners.count(owner => not named.has(owner)))
 
   @searches.sum(named => layout.reads(named))
+}
+
+// The reads to expect, times the number of pairs. Each pair counts for the layout that it follows.
+pub spec fn Tally.weighted_reads(self, placement: Placement) -> Int {
+  pairs = Int(placement.layout.bucket_count() / 2)
+  under_way = placement.reshuffle else return pairs * @reads(placement.layout)
+  done = Int(under_way.pairs_done)
+  done * @reads(under_way.target) + (pairs - done) * @reads(placement.layout)
 }
 
 // If these are the recorded searches, that's the number of buckets they'd read if they were made
