@@ -21,10 +21,10 @@ claim before Placement.starting(placement, target, _) {
 }
 
 // No pair that's dealt raises the reads to expect, for a tally that was loaded in the same turn.
-claim before Placement.advanced(placement) {
+claim before Placement.advanced(placement, direction) {
   (after Store.open returned _ { tally.load returned _ })
     and last tally.load returned searches
-    and searches.weighted_reads(placement.advanced()) <= searches.weighted_reads(placement)
+    and searches.weighted_reads(placement.advanced(direction)) <= searches.weighted_reads(placement)
 }
 
 // Records only change by way of the methods that have claims about what they commit.

@@ -3,10 +3,13 @@
 // When a bit gets a new owner, only that bit of a record's address can change. So the buckets fall
 // into pairs that differ in just that bit, and no record leaves its pair. A reshuffle deals the
 // pairs again in order: those that it has done follow the new layout, and the rest the old one.
+// It can also go backwards, and deal the pairs that are done back to the old layout, latest first.
 import bytes { Bytes }
 import ./layout { Bucket, Layout, Slot, address_is_read, agrees, bit_at, max_bits }
 
 pub data Reshuffle { target: Layout, slot: Slot, pairs_done: u32 = 0 }
+
+pub type Direction = forwards | backwards
 
 pub type Placement { pub readonly layout: Layout, pub readonly reshuffle: Reshuffle? = none }
   claim if @reshuffle is some(under_way) {
@@ -26,9 +29,9 @@ pub fn Placement.starting(take self, take target: Layout, slot: Slot) -> Placeme
   Placement { layout: @layout, reshuffle: Reshuffle { target, slot } }
 }
 
-// The layout that every bucket will follow, once any reshuffle has finished.
-pub spec fn Placement.destination(self) -> Layout {
-  if @reshuffle is some(under_way) { under_way.target } else { @layout }
+// The layout that every bucket will follow, once any reshuffle has gone all the way.
+pub spec fn Placement.destination(self, direction: Direction) -> Layout {
+  if @reshuffle is some(under_way) and direction is :forwards { under_way.target } else { @layout }
 }
 
 // The bucket of a record whose attributes have these hashes.
@@ -77,19 +80,25 @@ pub fn Placement.expected(self, reads: fn(Layout) -> Int) -> F64 {
 }
 
 // The two buckets to deal again next, or none if no reshuffle is under way.
-pub fn Placement.next_pair(self) -> (Bucket, Bucket)? {
+pub fn Placement.next_pair(self, direction: Direction) -> (Bucket, Bucket)? {
   under_way = try @reshuffle
-  buckets_of(under_way.pairs_done, under_way.slot)
+  buckets_of(under_way.next_number(direction), under_way.slot)
 }
 
-// The placement once the next pair has been dealt again. After the last, the reshuffle is over.
-pub fn Placement.advanced(take self) -> Placement {
+// With no pair done, a step back takes the first. That moves no record, but ends the reshuffle.
+fn Reshuffle.next_number(self, direction: Direction) -> u32 {
+  if direction is :backwards and @pairs_done > 0 { @pairs_done - 1 } else { @pairs_done }
+}
+
+// The placement once the next pair has been dealt again. At either end, the reshuffle is over.
+pub fn Placement.advanced(take self, direction: Direction) -> Placement {
   require @reshuffle is not none
 
   under_way = take @reshuffle else panic("a reshuffle is under way")
-  pairs_done = under_way.pairs_done + 1
+  pairs_done = Int(under_way.pairs_done) + if direction is :forwards { 1 } else { -1 }
+  if pairs_done <= 0 { return Placement.settled(@layout) }
   if pairs_done == @layout.bucket_count() / 2 { return Placement.settled(under_way.target) }
-  Placement { layout: @layout, reshuffle: Reshuffle { ..under_way, pairs_done } }
+  Placement { layout: @layout, reshuffle: Reshuffle { ..under_way, pairs_done: u32(pairs_done) } }
 }
 
 pub fn Reshuffle.has_done(self, bucket: Bucket) -> Bool { pair_of(bucket, @slot) < @pairs_done }
@@ -128,19 +137,26 @@ pub proof fn starting_moves_nothing(before: Placement, target: Layout, slot: Slo
 }
 
 // A step only changes the homes of the records in its pair, and those stay in that pair.
-pub proof fn a_step_stays_in_its_pair(before: Placement, low: Bucket, high: Bucket, hashes: [u32]) {
-  require before.next_pair() == (low, high), hashes.size == before.layout.attribute_count
+pub proof fn a_step_stays_in_its_pair(
+  before: Placement,
+  direction: Direction,
+  low: Bucket,
+  high: Bucket,
+  hashes: [u32],
+) {
+  require before.next_pair(direction) == (low, high), hashes.size == before.layout.attribute_count
 
   spec was = before.home(hashes)
-  spec now = before.advanced().home(hashes)
+  spec now = before.advanced(direction).home(hashes)
   claim low < high < before.layout.bucket_count()
   claim if was == low or was == high { now == low or now == high } else { now == was }
 
   if before.reshuffle is some(under_way) {
     spec size = before.layout.owners.size
     record_stays_in_its_pair(before.layout, under_way.target, under_way.slot, hashes)
-    pairs_are_numbered(before.layout.address(hashes), under_way.pairs_done, under_way.slot, size)
-    pairs_are_numbered(under_way.target.address(hashes), under_way.pairs_done, under_way.slot, size)
+    spec pair = under_way.next_number(direction)
+    pairs_are_numbered(before.layout.address(hashes), pair, under_way.slot, size)
+    pairs_are_numbered(under_way.target.address(hashes), pair, under_way.slot, size)
   }
 }
 

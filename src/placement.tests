@@ -7,22 +7,39 @@ fn started() -> Placement {
 
 test "a reshuffle takes each pair once, and ends on the new layout" {
   var placement = started(), pairs = List<(Bucket, Bucket)>()
-  while placement.next_pair() is some(pair) {
+  while placement.next_pair(:forwards) is some(pair) {
     pairs.push(pair)
-    placement = placement.advanced()
+    placement = placement.advanced(:forwards)
   }
 
   expect pairs == [(0b000, 0b010), (0b001, 0b011), (0b100, 0b110), (0b101, 0b111)]
   expect placement.layout.owners == [0, 1, 1]
 }
 
+test "going backwards takes the pairs that are done, latest first, and ends on the old layout" {
+  var placement = started(), pairs = List<(Bucket, Bucket)>()
+  for _ in 0..3 { placement = placement.advanced(:forwards) }
+  while placement.next_pair(:backwards) is some(pair) {
+    pairs.push(pair)
+    placement = placement.advanced(:backwards)
+  }
+
+  expect pairs == [(0b100, 0b110), (0b001, 0b011), (0b000, 0b010)]
+  expect placement == Placement.settled(started().layout)
+}
+
+test "a step back ends a reshuffle that has done no pair" {
+  expect started().advanced(:backwards) == Placement.settled(started().layout)
+}
+
 test "a record changes home when its pair is done" {
   hashes: List<u32> = [0b001, 0b010]
-  expect started().advanced().home(hashes) == 0b001
-  expect started().advanced().advanced().home(hashes) == 0b011
+  expect started().advanced(:forwards).home(hashes) == 0b001
+  expect started().advanced(:forwards).advanced(:forwards).home(hashes) == 0b011
 }
 
 test "halfway, a search uses the new layout for the pairs that are done" {
   expect started().buckets([0b001, none]) == [0b001, 0b101]
-  expect started().advanced().advanced().buckets([0b001, none]) == [0b001, 0b011, 0b101]
+  expect started().advanced(:forwards).advanced(:forwards).buckets([0b001, none])
+    == [0b001, 0b011, 0b101]
 }

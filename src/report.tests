@@ -38,7 +38,7 @@ test "the reads that status gives are those that searches make, at any point of 
   var catalog = Catalog.parse(shares, [])
   if catalog.placement.layout.handing_over(slot, taker) is some(target) {
     catalog.placement = catalog.placement.starting(target, slot)
-    for _ in 0..pairs { catalog.placement = catalog.placement.advanced() }
+    for _ in 0..pairs { catalog.placement = catalog.placement.advanced(:forwards) }
   }
 
   tally = Tally { searches: choices.map(chosen => attributes.filter(each => chosen[each])) }

@@ -4,7 +4,7 @@ import ./catalog { Catalog, no_match_is_missed }
 import ./chains { Chain, Chains }
 import ./layout { Bucket, Layout, Slot }
 import ./page_file { Access }
-import ./placement { a_step_stays_in_its_pair }
+import ./placement { Direction, a_step_stays_in_its_pair }
 import ./problem { Damaged }
 import ./query { Query, Record }
 
@@ -295,7 +295,7 @@ pub fn Store.start_reshuffle(take self, take target: Layout, slot: Slot) {
     every start: Buckets, record: Record { keeps(old self, after, record, start) }
   }
 
-  claim before Store.commit(after) { after.catalog.placement.destination() == old target }
+  claim before Store.commit(after) { after.catalog.placement.destination(:forwards) == old target }
   claim if succeeds { Store.commit returned _ }
 
   @catalog.placement = @catalog.placement.starting(target, slot)
@@ -304,7 +304,7 @@ pub fn Store.start_reshuffle(take self, take target: Layout, slot: Slot) {
 
 // Deals up to this many pairs of buckets again. Their records and the reshuffle's progress are
 // committed together, so no run ever sees one without the other.
-pub fn Store.reshuffle(take self, pairs: Int) {
+pub fn Store.reshuffle(take self, direction: Direction, pairs: Int) {
   claim before Store.commit(after) {
     every start: Buckets, record: Record {
       if reads_back(start) { keeps(old self, after, record, start) }
@@ -312,7 +312,7 @@ pub fn Store.reshuffle(take self, pairs: Int) {
   }
 
   claim before Store.commit(after) {
-    after.catalog.placement.destination() == old @catalog.placement.destination()
+    after.catalog.placement.destination(direction) == old @catalog.placement.destination(direction)
   }
 
   claim if succeeds { Store.commit returned _ }
@@ -320,15 +320,16 @@ pub fn Store.reshuffle(take self, pairs: Int) {
   spec was = self
   for _ in 0..pairs {
     invariant @catalog.columns == was.catalog.columns
-    invariant @catalog.placement.destination() == was.catalog.placement.destination()
+    invariant @catalog.placement.destination(direction)
+      == was.catalog.placement.destination(direction)
     invariant every start: Buckets, record: Record {
       if reads_back(start) { keeps(was, self, record, start) }
     }
 
-    (low, high) = @catalog.placement.next_pair() else break
+    (low, high) = @catalog.placement.next_pair(direction) else break
     spec before = self
     records = @read_bucket(low) + @read_bucket(high)
-    @catalog.placement = @catalog.placement.advanced()
+    @catalog.placement = @catalog.placement.advanced(direction)
     (low_records, high_records) = deal(@catalog, records, low, high)
     @write_bucket(low, low_records)
     @write_bucket(high, high_records)
@@ -339,6 +340,7 @@ pub fn Store.reshuffle(take self, pairs: Int) {
     } by {
       a_step_stays_in_its_pair(
         before.catalog.placement,
+        direction,
         low,
         high,
         before.catalog.hashes_of(record),

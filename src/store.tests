@@ -79,7 +79,7 @@ type Step =
   | add(List<Picture>)
   | remove(Wanted)
   | search(Wanted)
-  | reshuffle(SmallSlot, FewPairs)  // Goes on with the one that's under way, if there is one.
+  | reshuffle(SmallSlot, Direction, FewPairs)  // Takes the one that's under way, if there is one.
 
 fn title_text(title: Value) -> Text { "t".repeat(title * 700) }
 
@@ -97,7 +97,7 @@ fn Wanted.covers(self, picture: Picture) -> Bool {
     and (@title is none or @title == picture.title)
 }
 
-fn reshuffle_some(slot: Slot, pairs: Size) {
+fn reshuffle_some(slot: Slot, direction: Direction, pairs: Size) {
   opened = Store.open("store", :writing)
   layout = copy opened.catalog.placement.layout
   if opened.catalog.placement.reshuffle is none
@@ -107,7 +107,7 @@ fn reshuffle_some(slot: Slot, pairs: Size) {
     _ = take opened
   }
 
-  Store.open("store", :writing).reshuffle(pairs)
+  Store.open("store", :writing).reshuffle(direction, pairs)
 }
 
 fn expect_search(wanted: Wanted, model: Set<Picture>) {
@@ -131,7 +131,7 @@ test "the store agrees with a plain set, through any reshuffles" (steps: List<St
         model.retain(picture => not wanted.covers(picture))
       }
       :search(wanted) => expect_search(wanted, model)
-      :reshuffle(slot, pairs) => reshuffle_some(slot, pairs)
+      :reshuffle(slot, direction, pairs) => reshuffle_some(slot, direction, pairs)
     }
 
     _ = Store.open("store", :reading).check()
@@ -140,14 +140,15 @@ test "the store agrees with a plain set, through any reshuffles" (steps: List<St
   expect_search(Wanted { country: none, year: none, title: none }, model)
 }
 
-test "every search is exact after each pair of a reshuffle, whichever bit moves" {
+test "every search is exact after each pair of a reshuffle, either way, whichever bit moves" {
   create("store", Catalog.parse(["country=2", "year=2"], ["title"]))
   pictures = List.filled_by(25, n => Picture { country: n / 5, year: n % 5, title: n % 3 })
   _ = add(pictures.map(picture => picture.record()))
   slot = each(0..4)
   choices: List<Value?> = [none, 0, 1, 2, 3, 4]
-  for _ in 0..8 {
-    reshuffle_some(slot, 1)
+  almost_and_back = List.filled(7, Direction.forwards) + List.filled(7, Direction.backwards)
+  for direction in almost_and_back + List.filled(8, Direction.forwards) {
+    reshuffle_some(slot, direction, 1)
     for country in choices {
       for year in choices {
         expect_search(Wanted { country, year, title: none }, Set.of(pictures))

@@ -12,7 +12,7 @@ pub fn tune(folder: Path, pairs_per_group: Int, max_groups: Int?) {
   while groups_done != max_groups {
     opened = Store.open(folder, :writing)
     if opened.catalog.placement.reshuffle is not none {
-      opened.reshuffle(pairs_per_group)
+      opened.reshuffle(:forwards, pairs_per_group)
       groups_done += 1
     } else if census is some(counted) {
       decision = start_best_handover(opened, folder, counted)
