@@ -1,18 +1,18 @@
 # Notes
 
 ## Open questions about the spec
-- **Should a reshuffle be finished if it no longer saves reads?** The saving is judged once, when it
-  starts. If it's stopped halfway and habits change, the next `tune` still finishes it, and may then
-  move a bit back. The alternative is to deal the pairs that are done back again.
+None.
 
 ## Rules that must always hold
-1. A search returns every record that matches, once, and no other, even halfway through a reshuffle.
+1. A search returns every record that matches, once, and no other, even halfway through a reshuffle
+   or its undoing.
 2. A search reads only the buckets that fit the bits it knows.
-3. A bit changes hands only if that lowers the bucket reads for the recorded searches.
+3. A bit changes hands only if that lowers the bucket reads for the recorded searches. No group
+   that `tune` deals raises the expected reads for the searches recorded at that moment.
 4. Each record lives in exactly one bucket after any kill, power cut or disk failure.
 5. Records are added or removed all together or not at all, and a change that was reported stays.
 6. A damaged page, journal or tally is reported. It's never passed off as an answer, and never
-   decides which bit moves.
+   decides which bit moves, or which way.
 7. No command holds the store's lock while it prints, and every waiting search gets in between the
    groups of a reshuffle. A search waits for one writer's turn at most, however many are waiting.
 
@@ -39,9 +39,15 @@
 - If the tally can't be saved, a search still answers and exits with 0, and says so on standard
   error. Removing the store's file `tally` starts a new one.
 - A damaged tally stops `status`, `check` and `tune` with exit code 3, but no search, add or remove.
-  One with no checksum, as early builds wrote, is damaged too.
+  `tune` deals no further group. One with no checksum, as early builds wrote, is damaged too.
 - Bits only move during `tune`. A reshuffle that's stopped halfway can stay so for as long as you
   like.
+- Before each group, `tune` judges a reshuffle again by its reads alone. On a tie, or with no
+  searches recorded, it goes back. Later searches can turn it forwards again.
+- A group that goes back counts towards `--groups`, even if no pair was done. If it leaves none
+  done, `tune` prints `DONOR keeps its bit: giving it to TAKER no longer saves reads`, and carries on.
+- While a reshuffle doesn't save reads, the last line of `status` is `that no longer saves reads, so
+  tune will undo it`.
 - Expected reads count buckets, however many overflow pages each has. During a reshuffle they're
   an average over the values that a search could give, and lie between those of the two layouts.
 - A command that fails on a disk error may still have made its change, whole. It's safe to repeat.

@@ -31,7 +31,7 @@ Build it with `stet build -o attrhash`, and then:
 | `search STORE [NAME=VALUE]...` | Prints the records that have all those values as CSV, and on standard error how many buckets it read |
 | `remove STORE NAME=VALUE...` | Removes the records that have all those values |
 | `status STORE` | Shows the bits, the tally, the expected reads and any reshuffle's progress |
-| `tune STORE [--pairs N] [--groups N]` | Finishes any reshuffle, and then moves one bit at a time while that saves reads. It commits `--pairs` pairs of buckets in each group (64), and stops early after `--groups` groups |
+| `tune STORE [--pairs N] [--groups N]` | Finishes any reshuffle, or undoes it if it no longer saves reads, and then moves one bit at a time while that saves reads. It commits `--pairs` pairs of buckets in each group (64), and stops early after `--groups` groups |
 | `check STORE` | Reads the whole store, and reports any damage |
 
 It exits with 1 if the disk fails, 2 for a mistake in the command or its input, and 3 if the store
@@ -47,8 +47,9 @@ Any command holds the whole of a bucket that it reads.
 Bit n of an address is bit n of its owner's hash (src/layout.stet). When a bit changes hands, a
 record can only move between the two buckets that differ in that bit. So a reshuffle deals such
 pairs again in order, and a search uses the new layout for the pairs that are done and the old one
-for the rest (src/placement.stet). A group's pages and the count of pairs done are saved together in
-a journal before they're written in place (src/page_file.stet).
+for the rest (src/placement.stet). Before each group, `tune` looks at the tally again, and if the new
+layout no longer saves reads, it deals the latest pairs back. A group's pages and the count of pairs
+done are saved together in a journal before they're written in place (src/page_file.stet).
 
 ## What's proved
 **Records.** These assume that a bucket reads back as it was last written, and that a record started

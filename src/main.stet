@@ -27,6 +27,13 @@ claim before Placement.advanced(placement, direction) {
     and searches.weighted_reads(placement.advanced(direction)) <= searches.weighted_reads(placement)
 }
 
+// A reshuffle goes on just when its layout is strictly better. On a tie, it goes back.
+claim before Placement.advanced(placement, direction) {
+  last tally.load returned searches
+    and (direction is :forwards)
+      == (searches.reads(placement.destination(:forwards)) < searches.reads(placement.layout))
+}
+
 // Records only change by way of the methods that have claims about what they commit.
 claim never uses Store.commit except [
   Store.add,

@@ -478,3 +478,43 @@ test "a damaged tally stops a reshuffle where it is" with scenarios {
     expect read_file_bytes("p/pages") == before
   })
 }
+
+test "with no searches a reshuffle is undone, and the last group counts like any other"
+    with scenarios {
+  with_stopped_reshuffle(() => {
+    scenarios.remove_file("p/tally")
+    start = "10 records in 16 buckets\nbits: orientation=2 year=2\nno searches are recorded\n"
+    expect output_of("status p")
+      == "{start}reshuffling to orientation=1 year=3: 5 of 8 pairs done\n{will_undo}"
+    expect output_of("tune p --pairs {each(5, 6)} --groups 1") == keeps_its_bit + start
+  })
+}
+
+test "a tie turns a reshuffle back, and a later search turns it forwards again" with scenarios {
+  with_stopped_reshuffle(() => {
+    for terms in ["year=1956", "orientation=square"] { _ = output_of("search p {terms}") }
+    expect output_of("tune p --pairs 2 --groups 2").ends_with("1 of 8 pairs done\n{will_undo}")
+
+    _ = output_of("search p year=1956")
+    _ = output_of("remove p orientation=portrait")
+    _ = output_of("remove p orientation=landscape")
+    _ = output_of("remove p orientation=square")  // No value is left, but that isn't judged again.
+    expect output_of("tune p").starts_with(
+      "no move would lower the reads\n0 records in 16 buckets\nbits: orientation=1 year=3\n"
+    )
+  })
+}
+
+test "once a reshuffle is undone, tune goes on to move the bit that now saves reads"
+    with scenarios {
+  with_stopped_reshuffle(() => {
+    _ = output_of(
+      "add p",
+      "orientation,year,title\n" + List.filled_by(30, n => "{n},1,x\n").join(""),
+    )
+    for _ in 0..3 { _ = output_of("search p orientation=square") }
+    expect output_of("tune p").starts_with(
+      keeps_its_bit + "year gives a bit to orientation: expected reads fall from 4.00 to 3.50\n"
+    )
+  })
+}

@@ -1,5 +1,6 @@
 // Works out which attribute should give a bit to another.
 import ./layout { Attribute, Layout, Slot }
+import ./placement { Direction, Reshuffle }
 import ./tally { Tally }
 
 pub data Handover { slot: Slot, donor: Attribute, taker: Attribute, target: Layout }
@@ -103,4 +104,9 @@ pub fn best_handover(layout: Layout, tally: Tally, census: Census) -> Handover? 
   var candidates = savings(layout, tally)
   candidates.sort_by_int(handover => tally.reads(handover.target))
   candidates.first_where(handover => census.can_use(handover))
+}
+
+// Which way a reshuffle that's under way should go now. The taker's values aren't judged again.
+pub fn direction(layout: Layout, under_way: Reshuffle, tally: Tally) -> Direction {
+  if tally.reads(under_way.target) < tally.reads(layout) { :forwards } else { :backwards }
 }

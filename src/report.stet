@@ -1,7 +1,7 @@
 // Describes a store and its searches for people.
 import ./catalog { Catalog }
 import ./layout { Layout }
-import ./placement { Placement }
+import ./placement { Placement, Reshuffle }
 import ./planner { Handover }
 import ./tally { Named, Tally }
 
@@ -23,9 +23,10 @@ pub fn status(catalog: Catalog, tally: Tally) -> List<Text> {
       "reshuffling to {shares(catalog, under_way.target)}: "
         + "{under_way.pairs_done} of {catalog.bucket_count() / 2} pairs done"
     )
-    if not tally.searches.is_empty() {
-      lines.push("then {expected_reads(tally, Placement.settled(under_way.target))}")
-    }
+    lines.push(match planner.direction(placement.layout, under_way, tally) {
+      :forwards => "then {expected_reads(tally, Placement.settled(under_way.target))}"
+      :backwards => "that no longer saves reads, so tune will undo it"
+    })
   }
 
   lines
@@ -36,6 +37,12 @@ pub fn handover(catalog: Catalog, tally: Tally, chosen: Handover) -> Text {
   after = average_reads(tally, Placement.settled(chosen.target))
   "{catalog.columns[chosen.donor]} gives a bit to {catalog.columns[chosen.taker]}: "
     + "expected reads fall from {before} to {after}"
+}
+
+pub fn undone(catalog: Catalog, reshuffle: Reshuffle) -> Text {
+  donor = catalog.columns[catalog.placement.layout.owners[reshuffle.slot]]
+  taker = catalog.columns[reshuffle.target.owners[reshuffle.slot]]
+  "{donor} keeps its bit: giving it to {taker} no longer saves reads"
 }
 
 pub fn no_handover(catalog: Catalog, tally: Tally) -> Text {

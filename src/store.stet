@@ -320,6 +320,12 @@ pub fn Store.reshuffle(take self, direction: Direction, pairs: Int) {
   spec was = self
   for _ in 0..pairs {
     invariant @catalog.columns == was.catalog.columns
+    invariant if @catalog.placement.reshuffle is some(under_way) {
+      @catalog.placement.layout == was.catalog.placement.layout
+        and was.catalog.placement.reshuffle is some(at_first)
+        and under_way.target == at_first.target
+    }
+
     invariant @catalog.placement.destination(direction)
       == was.catalog.placement.destination(direction)
     invariant every start: Buckets, record: Record {

@@ -1,6 +1,7 @@
 // Moves bits until no move saves reads. Each group of buckets is a turn of its own at the store, so
-// other commands carry on in between, and a later run can finish what this one began.
+// other commands carry on in between, and a later run can finish or undo what this one began.
 import ./output { print_line }
+import ./placement { Reshuffle }
 import ./planner { Census }
 import ./report
 import ./store { Store }
@@ -11,8 +12,9 @@ pub fn tune(folder: Path, pairs_per_group: Int, max_groups: Int?) {
   var groups_done = 0, census: Census? = none
   while groups_done != max_groups {
     opened = Store.open(folder, :writing)
-    if opened.catalog.placement.reshuffle is not none {
-      opened.reshuffle(:forwards, pairs_per_group)
+    reshuffle = copy opened.catalog.placement.reshuffle
+    if reshuffle is some(under_way) {
+      if deal_group(opened, folder, under_way, pairs_per_group) is some(news) { print_line(news) }
       groups_done += 1
     } else if census is some(counted) {
       decision = start_best_handover(opened, folder, counted)
@@ -24,6 +26,17 @@ pub fn tune(folder: Path, pairs_per_group: Int, max_groups: Int?) {
       census = take_census(folder)
     }
   }
+}
+
+// Deals a group whichever way suits the searches that are recorded now. If that undoes the last of
+// the reshuffle, it returns the line that says so.
+fn deal_group(take opened: Store, folder: Path, under_way: Reshuffle, pairs: Int) -> Text? {
+  catalog = copy opened.catalog
+  searches = tally.load(folder, catalog.attribute_count())
+  direction = planner.direction(catalog.placement.layout, under_way, searches)
+  opened.reshuffle(direction, pairs)
+  if direction is :forwards or under_way.pairs_done > pairs { return none }
+  report.undone(catalog, under_way)
 }
 
 data Decision { has_started: Bool, explanation: Text }
