@@ -384,6 +384,42 @@ test "whatever fails, even in its recovery, a group is dealt whole or not at all
   })
 }
 
+// Like `with_year_searches`, but six pairs have been dealt, and now people search by photographer.
+fn with_changed_habits(scene: fn()) {
+  with_year_searches(() => {
+    expect run_command("tune s --pairs 6 --groups 1").exit_code == 0
+    for _ in 0..5 { _ = run_command("search s photographer=Keita") }
+    expect run_command("status s").stdout.ends_with("6 of 8 pairs done\n{will_undo}")
+    scene()
+  })
+}
+
+test "whatever fails, a group is dealt back whole or not at all" with scenarios {
+  with_changed_habits(() => {
+    check_all_or_nothing("tune s --pairs {each(2, 6)} --groups 1", reads: [
+      "search s", "status s", "check s",
+    ])
+  })
+}
+
+test "searches, adds and two tunes can run while a reshuffle is undone" with scenarios {
+  with_changed_habits(() => {
+    before = run_command("search s photographer=Sidibe").stdout
+    commands: List<Text> = [
+      "tune s --pairs 1",
+      "search s photographer=Sidibe",
+      "add s more.csv",
+      "tune s --pairs 2",
+    ]
+    outcomes = simulate(only: [], () => tasks.map(commands, command => run_command(command)))
+    expect outcomes.all(outcome => outcome.exit_code == 0)
+    expect outcomes[1].stdout == before
+    expect outcomes.count(outcome => outcome.stdout.contains("photographer keeps its bit")) == 1
+    expect run_command("check s").stdout.starts_with("sound: 47 records")
+    expect run_command("status s").stdout.contains("bits: photographer=2 country=1 year=1\n")
+  })
+}
+
 test "searches, adds and two reshuffles can run at the same time" with scenarios {
   with_year_searches(() => {
     before = run_command("search s year=1956").stdout

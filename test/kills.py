@@ -1,6 +1,7 @@
 #!/usr/bin/env python3
-"""Kills the built program, $PROGRAM, again and again as it reshuffles a large store, while other
-runs search it. Every answer is compared with a plain filter of the records."""
+"""Kills the built program, $PROGRAM, again and again as it reshuffles a large store, and as it
+undoes that, while other runs search it. Every answer is compared with a plain filter of the
+records."""
 import os
 import random
 import subprocess
@@ -42,14 +43,8 @@ def check_search(*columns):
     assert run("search", "s", *terms) == csv_of(sorted(matches)), terms
 
 
-run("create", "s", "photographer=5", "country=3", "orientation=1", "year=1", "--field", "title")
-run("add", "s", stdin=csv_of(records))
-for _ in range(20):
-    check_search(3)
-assert "expected reads: 512.00" in run("status", "s")
-
-kills_halfway = 0
-for _ in range(12):
+def kill_a_tune():
+    """Returns the status that it leaves."""
     tune = subprocess.Popen([PROGRAM, "tune", "s", "--pairs", "1"], stdout=subprocess.DEVNULL)
     try:
         check_search(3)
@@ -60,11 +55,42 @@ for _ in range(12):
         tune.wait()
 
     assert run("check", "s").startswith(f"sound: {RECORD_COUNT:,} records")
-    kills_halfway += "reshuffling to" in run("status", "s")
+    status = run("status", "s")
     check_search(3)
+    return status
 
+
+def change_habit(column):
+    os.remove("s/tally")
+    for _ in range(20):
+        check_search(column)
+
+
+run("create", "s", "photographer=5", "country=3", "orientation=1", "year=1", "--field", "title")
+run("add", "s", stdin=csv_of(records))
+for _ in range(20):
+    check_search(3)
+assert "expected reads: 512.00" in run("status", "s")
+
+kills_halfway = sum("reshuffling to" in kill_a_tune() for _ in range(12))
 assert kills_halfway > 0, "no kill came during a reshuffle"
 run("tune", "s")
 # The searches by country are enough to keep its second bit from year.
 assert "bits: photographer=1 country=2 orientation=1 year=6\n" in run("status", "s")
+check_search()
+
+kills_going_back, is_going_back = 0, False
+for _ in range(12):
+    if not is_going_back:
+        # Almost give a bit to photographer, and then go back to searching by year.
+        run("tune", "s")
+        change_habit(0)
+        assert "511 of 512 pairs done" in run("tune", "s", "--pairs", "511", "--groups", "1")
+        change_habit(3)
+    status = kill_a_tune()
+    is_going_back = "tune will undo it" in status
+    kills_going_back += is_going_back and "511 of 512" not in status
+
+assert kills_going_back > 0, "no kill came while a reshuffle was being undone"
+run("tune", "s")
 check_search()

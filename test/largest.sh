@@ -17,5 +17,16 @@ grep -qx 'expected reads: 128.00 buckets a search' tuned
 "$PROGRAM" search s year=1956 2> err | diff before -
 grep -qx 'found 8,000 records, reading 128 of 16384 buckets' err
 
+# Nearly finish another reshuffle, and then undo it.
+rm s/tally
+"$PROGRAM" search s country=C1 > /dev/null 2>&1
+"$PROGRAM" tune s --pairs 8191 --groups 1 > tuned
+grep -q '8191 of 8192 pairs done' tuned
+rm s/tally
+"$PROGRAM" tune s > tuned
+grep -q 'keeps its bit: giving it to country no longer saves reads' tuned
+"$PROGRAM" search s year=1956 2> err | diff before -
+grep -qx 'found 8,000 records, reading 128 of 16384 buckets' err
+
 "$PROGRAM" remove s year=1956 | grep -qx 'removed 8,000 records'
 "$PROGRAM" check s | grep -q '^sound: 992,000 records'
