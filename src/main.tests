@@ -554,3 +554,14 @@ test "once a reshuffle is undone, tune goes on to move the bit that now saves re
     )
   })
 }
+
+test "a search that's made before a group is recorded in time for it" with scenarios {
+  with_stopped_reshuffle(() => {
+    commands: List<Text> = ["search p orientation=square", "tune p --pairs 3 --groups 1"]
+    outcomes = simulate(only: [], () => tasks.map(commands, command => run_command(command)))
+
+    // The group either finishes the reshuffle or goes back. The new layout reads 8 buckets.
+    came_first = outcomes[0].stderr != "found 2 records, reading 8 of 16 buckets\n"
+    expect output_of("status p").contains("2 of 8 pairs done") == came_first
+  })
+}
