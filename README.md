@@ -54,11 +54,12 @@ done are saved together in a journal before they're written in place (src/page_f
 ## What's proved
 **Records.** These assume that a bucket reads back as it was last written, and that a record started
 out in no bucket but its own, at most once. Each change is proved to leave it so for the next.
-- At every point of a reshuffle, a search returns each stored record that matches, once, and no other.
+- At every point of a reshuffle, either way, a search returns each stored record that matches, once,
+  and no other.
 - What an add commits is the old records and the new ones, each once and in its own bucket.
 - What a remove commits is the old records without the matches, each still in its own bucket.
-- Starting a reshuffle, or dealing a group of pairs, commits the same records as before, each once
-  and in the bucket that it now belongs in.
+- Starting a reshuffle, or dealing a group of pairs either way, commits the same records as before,
+  each once and in the bucket that it now belongs in.
 - Those four are the only ways to commit a change to buckets, and none succeeds without its commit.
   A bucket is written to its own chain of pages, as bytes that decode to the same records.
 
@@ -69,7 +70,12 @@ out in no bucket but its own, at most once. Each change is proved to leave it so
 
 **Bits.**
 - A reshuffle starts only if it strictly lowers the reads for the tally that was just loaded. An add
-  or a remove moves no bit, and a reshuffle only heads for the layout that it was started with.
+  or a remove moves no bit, and a reshuffle only heads for the layout that it was started with, or
+  back to the one that it left.
+- Each pair is dealt by a tally that was loaded in the same turn at the store. It goes forwards if
+  the new layout reads strictly fewer buckets for that tally, and otherwise back. No pair raises the
+  expected reads, where each layout counts for the share of the pairs that follow it.
+- No tally is decoded unless its file ends with the checksum of all the rest.
 - A tally's reads are the number of buckets that its searches would read if they were made again,
   between reshuffles.
 - A search that answers tries once to record the attributes that it named. Recording one drops only
@@ -94,10 +100,12 @@ above. They say what a command does if it succeeds, and not that it will.
   writer's turn at most, that searches can't keep a writer out, and that a slow reader of `search`,
   `status` or `tune` holds up no writer.
 - That damage to a page, the journal or the tally is reported, by `check` too.
-- That the tally's file keeps the latest 1,000 searches.
+- That the tally's file keeps the latest 1,000 searches, and doesn't change during a writer's turn.
+- That a group deals as many pairs as it should, and that undoing comes to an end.
 - Which bits a taker can use: the census of its values, and the rule that half its groups must split.
 - Reading the arguments, CSV in and out, the order of a search's answer, the counts of records, the
-  reports, the reads to expect during a reshuffle, and the reuse of overflow pages.
+  reports, the exit codes, that searches during a reshuffle read what's expected, and the reuse of
+  overflow pages.
 
 Checked as it runs: the checksum of each page and of the tally when it's read, and each record's
 bucket when it's dealt.

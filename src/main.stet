@@ -147,15 +147,11 @@ fn search(folder: Path, terms: [Text]) {
   catalog = copy opened.catalog
   query = Query.parse(catalog.columns, as_typed(terms))
   var found = opened.search(query)
+
+  // It's recorded within its turn, so the tally can't change while a writer acts on it.
+  why_not = try_to_record(folder, catalog.attribute_count(), catalog.named_by(query))
   _ = take opened  // A slow reader of the output mustn't keep writers waiting.
-
-  // The answer is still right if the tally can't be saved, as on a full or read-only disk.
-  tally.save_search(folder, catalog.attribute_count(), catalog.named_by(query)) catch e {
-    why = match e {
-      Damaged(damaged) => damaged.what
-      io.Error(failure) => "{failure.unquoted()}"
-    }
-
+  if why_not is some(why) {
     io.print_error("attrhash: this search wasn't recorded: {why}")
   }
 
@@ -165,6 +161,19 @@ fn search(folder: Path, terms: [Text]) {
     "found {report.records(found.records.size)}, "
       + "reading {found.buckets_read} of {catalog.bucket_count()} buckets"
   )
+}
+
+// Returns why not, if the tally can't be saved, as on a full or read-only disk. The search's answer
+// is still right.
+fn try_to_record(folder: Path, attribute_count: Size, named: tally.Named) -> Text? {
+  tally.save_search(folder, attribute_count, named) catch e {
+    return match e {
+      Damaged(damaged) => damaged.what
+      io.Error(failure) => "{failure.unquoted()}"
+    }
+  }
+
+  none
 }
 
 fn remove(folder: Path, terms: [Text]) {
