@@ -50,6 +50,7 @@ pub fn savings(layout: Layout, tally: Tally) -> List<Handover> {
   reads_now = tally.reads(layout)
   var found = List<Handover>()
   for slot, donor in layout.owners {
+    // Every saving at an earlier slot has been listed.
     invariant every done in 0..slot {
       every taker in 0..layout.attribute_count {
         is_listed_if_it_saves(found, layout, tally, done, taker)
@@ -57,6 +58,7 @@ pub fn savings(layout: Layout, tally: Tally) -> List<Handover> {
     }
 
     for taker in 0..layout.attribute_count {
+      // And they stay listed while this slot is tried.
       invariant every done in 0..slot {
         every each in 0..layout.attribute_count {
           is_listed_if_it_saves(found, layout, tally, done, each)
