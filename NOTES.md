@@ -45,7 +45,7 @@ None.
 - Before each group, `tune` judges a reshuffle again by its reads alone. On a tie, or with no
   searches recorded, it goes back. Later searches can turn it forwards again.
 - A group that goes back counts towards `--groups`, even if no pair was done. If it leaves none
-  done, `tune` prints `DONOR keeps its bit: giving it to TAKER no longer saves reads`, and carries on.
+  done, `tune` prints `DONOR keeps its bit: giving it to TAKER no longer saves reads` and goes on.
 - While a reshuffle doesn't save reads, the last line of `status` is `that no longer saves reads, so
   tune will undo it`.
 - Expected reads count buckets, however many overflow pages each has. During a reshuffle they're

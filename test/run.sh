@@ -26,3 +26,15 @@ for command in "create other a=1" "add pictures in.csv" "search pictures" \
   test "$code $(cat err)" = "1 attrhash: standard output: the disk is full" \
     || { echo "$command exited with $code: $(cat err)"; exit 1; }
 done
+
+# A tune that can't print stops before its first pair. Such a reshuffle can be undone too.
+"$PROGRAM" create early a=2 b=1
+(echo a,b; seq -f x,%g 20) | "$PROGRAM" add early
+"$PROGRAM" search early b=1
+"$PROGRAM" tune early > /dev/full || test $? -eq 1
+"$PROGRAM" status early > stopped
+grep -q '0 of 4 pairs done' stopped
+rm early/tally
+"$PROGRAM" tune early --groups 1 > tuned
+printf '%s\n' 'a keeps its bit: giving it to b no longer saves reads' '20 records in 8 buckets' \
+  'bits: a=2 b=1' 'no searches are recorded' | diff - tuned
