@@ -5,10 +5,12 @@ None.
 
 ## Rules that must always hold
 1. A search returns every record that matches, once, and no other, even halfway through a reshuffle
-   or its undoing.
-2. A search reads only the buckets that fit the bits it knows.
-3. A bit changes hands only if that lowers the bucket reads for the recorded searches. No group
-   that `tune` deals raises the expected reads for the searches recorded at that moment.
+   or its undoing. With several values, a search or a remove finds just what its one-value searches
+   would find together.
+2. A search or a remove reads no bucket twice, and none that fits no combination of its values.
+3. A bit changes hands only if that lowers the bucket reads for the recorded searches. Between
+   reshuffles, the tally charges each exactly the buckets that it would read if it were made again.
+   No group that `tune` deals raises the expected reads for the searches recorded at that moment.
 4. Each record lives in exactly one bucket after any kill, power cut or disk failure.
 5. Records are added or removed all together or not at all, and a change that was reported stays.
 6. A damaged page, journal or tally is reported. It's never passed off as an answer, and never
@@ -29,8 +31,13 @@ None.
   pictures a field, such as a file name, that tells them apart.
 - Values match byte for byte, with no trimming or change of case. `NAME=` matches an empty value.
 - A search prints its records sorted by their columns as text, so the order is the same in any layout.
-- A search or a remove names a column at most once. A name can't be empty, have a `=` in it or
-  start with a `-`.
+- A name can't be empty, have a `=` in it or start with a `-`.
+- `0` has no leading zero, so a span can start or end with it.
+- Bad terms or spans, or too many values, exit with 2 and name the term or column. Nothing is removed
+  or recorded.
+- A search has several values if it gave some attribute, and not just a field, two different ones,
+  even if they lead to the same buckets. In `status`, its line follows the one-value line that has
+  the same count and attributes.
 - For `create`, a folder that has only hidden files counts as empty. They're left alone.
 - A CSV that's missing or is a folder, or a STORE that's a plain file, exits with 2 and names the
   path. One that can't be read, as when access is denied, exits with 1.
@@ -48,8 +55,8 @@ None.
   done, `tune` prints `DONOR keeps its bit: giving it to TAKER no longer saves reads` and goes on.
 - While a reshuffle doesn't save reads, the last line of `status` is `that no longer saves reads, so
   tune will undo it`.
-- Expected reads count buckets, however many overflow pages each has. During a reshuffle they're
-  an average over the values that a search could give, and lie between those of the two layouts.
+- Expected reads count buckets, however many overflow pages each has. During a reshuffle each layout
+  counts for its share of the pairs, so a search that's made then may read more or fewer.
 - A command that fails on a disk error may still have made its change, whole. It's safe to repeat.
   That includes output that can't be written.
 - The store's file doesn't shrink. Overflow pages that are given up are used again.
