@@ -1,7 +1,7 @@
 // What a store knows about itself, and so which bucket each record belongs in.
 import bytes { Bytes }
 import xxh
-import ./layout { Attribute, Bucket, Layout, max_bits }
+import ./layout { Attribute, Bucket, Known, Layout, max_bits }
 import ./placement { Placement, home_is_read }
 import ./problem { Refused }
 import ./query { Query }
@@ -102,14 +102,18 @@ pub fn Catalog.hashes_of(self, record: [Text]) -> List<u32> {
   record[..@attribute_count()].map(value => hash(value))
 }
 
-pub fn Catalog.known_to(self, query: Query) -> List<u32?> {
+pub fn Catalog.known_to(self, query: Query) -> Known {
   require query.values.size == @columns.size
   claim result.size == @attribute_count()
   claim every i in 0..result.size {
-    if query.values[i] is some(value) { result[i] == hash(value) } else { result[i] is none }
+    if query.values[i] is some(value) { result[i] == [hash(value)] } else { result[i].is_empty() }
   }
 
-  query.values[..@attribute_count()].map(value => value.map(text => hash(text)))
+  query.values[..@attribute_count()].map(value => if value is some(text) {
+    [hash(text)]
+  } else {
+    []
+  })
 }
 
 // This is part of the file format: with another hash, no saved record would be found.

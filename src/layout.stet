@@ -8,6 +8,9 @@ pub type Attribute = Size                     // A position among the store's at
 pub type Slot = Int where 0 <= it < max_bits  // A position among the address's bits.
 pub type Bucket = u32
 
+// For each attribute, the hash of each value that a search gives it: none, if it isn't named.
+pub type Known = List<List<u32>>
+
 pub type Layout { pub readonly attribute_count: Size, pub readonly owners: List<Attribute> }
   claim 1 <= @attribute_count <= @owners.size <= max_bits
   claim every owner in @owners { owner < @attribute_count }
@@ -34,6 +37,16 @@ pub fn Layout.bucket_count(self) -> Bucket { u32(1) << @owners.size }
 
 pub fn Layout.share_of(self, attribute: Attribute) -> Size {
   @owners.count(owner => owner == attribute)
+}
+
+// The bits of an address that an attribute owns.
+pub fn Layout.mask_of(self, attribute: Attribute) -> u32 {
+  claim result < @bucket_count()
+  claim every slot, owner in @owners { bit_at(result, slot) == (owner == attribute) }
+
+  var mask: u32 = 0
+  for slot, owner in @owners { mask = extended(mask, slot, owner == attribute) }
+  mask
 }
 
 // The layout in which `taker` owns the bit at `slot`. Returns none if it does already, or if that's
@@ -84,81 +97,84 @@ fn extended(start: Bucket, slot: Slot, is_set: Bool) -> Bucket {
   if is_set { start | (u32(1) << slot) } else { start }
 }
 
-// Whether the lowest `slots` bits of a bucket's address agree with the hashes that a search knows.
-pub spec fn Layout.fits(self, known: [u32?], bucket: Bucket, slots: Int) -> Bool {
-  every slot, owner in @owners {
-    if slot < slots and known.get(owner) is some(some(hash)) {
-      bit_at(bucket, slot) == bit_at(hash, slot)
+// Whether, for each attribute that a search names, one of its hashes has all that attribute's bits
+// of a bucket's address.
+pub spec fn Layout.fits(self, known: Known, bucket: Bucket) -> Bool {
+  every attribute, hashes in known {
+    hashes.is_empty() or any hash in hashes {
+      every slot, owner in @owners {
+        if owner == attribute { bit_at(bucket, slot) == bit_at(hash, slot) }
+      }
     }
   }
 }
 
-// The buckets that a search has to read, in rising order. `known` has a hash for each attribute
-// that it names.
-pub fn Layout.buckets(self, known: [u32?]) -> List<Bucket> {
+// The buckets that a search has to read, in rising order. Values that lead to the same bits are
+// merged before they're combined, so the work is bounded by the buckets and not by the values.
+pub fn Layout.buckets(self, known: Known) -> List<Bucket> {
   require known.size == @attribute_count
-  claim every bucket in result {
-    bucket < @bucket_count() and @fits(known, bucket, @owners.size)
-  }
-
+  claim every bucket in result { bucket < @bucket_count() and @fits(known, bucket) }
   claim every bucket in 0..@bucket_count() {
-    if @fits(known, bucket, @owners.size) { result.has(bucket) }
+    if @fits(known, bucket) { result.has(bucket) }
   }
 
   claim every i in 0..result.size {
     every j in 0..i { result[j] < result[i] }
   }
 
-  claim result.size == 1 << @owners.count(owner => known[owner] is none)
+  claim result.size == (1 << @owners.count(owner => known[owner].is_empty())) * @combinations(known)
 
   var buckets: List<Bucket> = [0]
   for slot, owner in @owners {
-    invariant every bucket in buckets { bucket < u32(1) << slot and @fits(known, bucket, slot) }
-    invariant every bucket in 0..u32(1) << slot {
-      if @fits(known, bucket, slot) { buckets.has(bucket) }
-    }
+    if known[owner].is_empty() { buckets = crossed(buckets, [0, u32(1) << slot]) }
+  }
 
-    invariant every i in 0..buckets.size {
-      every j in 0..i { buckets[j] < buckets[i] }
-    }
-
-    invariant buckets.size == 1 << @owners[..slot].count(each => known[each] is none)
-
-    spec starts = buckets
-    if known[owner] is some(hash) {
-      buckets = buckets.map(start => extended(start, slot, bit_at(hash, slot)))
-    } else {
-      buckets = buckets + buckets.map(start => extended(start, slot, true))
-    }
-
-    // A bucket that fits one more slot is the extension of one that fitted before.
-    prove every bucket in 0..u32(1) << (slot + 1) {
-      if @fits(known, bucket, slot + 1) { buckets.has(bucket) }
-    } by {
-      spec start = if bucket < u32(1) << slot { bucket } else { bucket - (u32(1) << slot) }
-      prove bucket == extended(start, slot, bucket != start)
-      prove @fits(known, start, slot)
-      prove starts.has(start)
+  for attribute, hashes in known {
+    if not hashes.is_empty() {
+      buckets = crossed(buckets, patterns(hashes, @mask_of(attribute)))
     }
   }
 
+  buckets.sort()
   buckets
 }
 
-// How many buckets a search reads if it names these attributes.
+// Each way of adding one of the endings' bits to one of the starts.
+fn crossed(starts: [u32], endings: [u32]) -> List<u32> {
+  endings.flat_map(ending => starts.map(start => start | ending))
+}
+
+// The different ways in which these hashes set the bits of a mask.
+fn patterns(hashes: [u32], mask: u32) -> List<u32> {
+  var found = Set<u32>()
+  for hash in hashes { found.add(hash & mask) }
+  found.into_list()
+}
+
+// In how many ways a search's hashes can set the bits that it knows.
+pub fn Layout.combinations(self, known: Known) -> Int {
+  var count = 1
+  for attribute, hashes in known {
+    if not hashes.is_empty() { count *= patterns(hashes, @mask_of(attribute)).size }
+  }
+
+  count
+}
+
+// How many buckets a search reads if it gives one value to each of these attributes.
 pub fn Layout.reads(self, named: [Attribute]) -> Int {
   claim 1 <= result <= 1 << max_bits
 
   1 << @owners.count(owner => not named.has(owner))
 }
 
-// Whether a search knows only hashes that a record has.
-pub spec fn agrees(known: [u32?], hashes: [u32]) -> Bool {
+// Whether a record's hashes are among those that a search knows.
+pub spec fn agrees(known: Known, hashes: [u32]) -> Bool {
   known.size == hashes.size
-    and every i in 0..known.size { known[i] is none or known[i] == hashes[i] }
+    and every i in 0..known.size { known[i].is_empty() or known[i].has(hashes[i]) }
 }
 
-pub proof fn address_is_read(layout: Layout, known: [u32?], hashes: [u32]) {
+pub proof fn address_is_read(layout: Layout, known: Known, hashes: [u32]) {
   require hashes.size == layout.attribute_count, agrees(known, hashes)
   claim layout.buckets(known).has(layout.address(hashes))
 }

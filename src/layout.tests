@@ -21,10 +21,18 @@ test "an address takes each bit from the hash of its owner" {
 
 test "each unknown bit doubles the buckets to read" {
   layout = layout_of([1, 1, 1])
-  expect layout.buckets([0b111, 0b000, 0b111]) == [0b101]
-  expect layout.buckets([0b111, none, 0b000]) == [0b001, 0b011]
-  expect layout.buckets([none, 0b111, none]) == [0b010, 0b011, 0b110, 0b111]
-  expect layout.buckets([none, none, none]).size == 8
+  expect layout.buckets([[0b111], [0b000], [0b111]]) == [0b101]
+  expect layout.buckets([[0b111], [], [0b000]]) == [0b001, 0b011]
+  expect layout.buckets([[], [0b111], []]) == [0b010, 0b011, 0b110, 0b111]
+  expect layout.buckets([[], [], []]).size == 8
+}
+
+test "several hashes add a bucket for each pattern of their owner's bits, and no mixture of two" {
+  layout = layout_of([2, 1])
+  expect layout.buckets([[0b011, 0b100], [0b100]]) == [0b100, 0b111]
+  expect layout.buckets([[0b001, 0b101], [0b000, 0b011]]) == [0b001]
+  expect layout.buckets([[0b010, 0b001], []]) == [0b001, 0b010, 0b101, 0b110]
+  expect layout.combinations([[0b010, 0b001, 0b110], [0b100, 0b000]]) == 4
 }
 
 test "a bit can change hands, unless it's its owner's last" {

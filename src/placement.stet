@@ -5,7 +5,7 @@
 // pairs again in order: those that it has done follow the new layout, and the rest the old one.
 // It can also go backwards, and deal the pairs that are done back to the old layout, latest first.
 import bytes { Bytes }
-import ./layout { Bucket, Layout, Slot, address_is_read, agrees, bit_at, max_bits }
+import ./layout { Bucket, Known, Layout, Slot, address_is_read, agrees, bit_at, max_bits }
 
 pub data Reshuffle { target: Layout, slot: Slot, pairs_done: u32 = 0 }
 
@@ -48,7 +48,7 @@ pub fn Placement.home(self, hashes: [u32]) -> Bucket {
 }
 
 // The buckets that a search has to read: those that fit under the layout that they follow.
-pub fn Placement.buckets(self, known: [u32?]) -> List<Bucket> {
+pub fn Placement.buckets(self, known: Known) -> List<Bucket> {
   require known.size == @layout.attribute_count
   claim every bucket in result { @should_read(known, bucket) }
   claim every bucket in 0..@layout.bucket_count() {
@@ -66,9 +66,9 @@ pub fn Placement.buckets(self, known: [u32?]) -> List<Bucket> {
     + @layout.buckets(known).filter(bucket => not under_way.has_done(bucket))
 }
 
-pub spec fn Placement.should_read(self, known: [u32?], bucket: Bucket) -> Bool {
+pub spec fn Placement.should_read(self, known: Known, bucket: Bucket) -> Bool {
   followed = if @reshuffle is some(move) and move.has_done(bucket) { move.target } else { @layout }
-  bucket < @layout.bucket_count() and followed.fits(known, bucket, @layout.owners.size)
+  bucket < @layout.bucket_count() and followed.fits(known, bucket)
 }
 
 // The reads to expect, given those of each layout. A search is as likely to read one bucket as
@@ -118,7 +118,7 @@ fn buckets_of(pair: u32, slot: Slot) -> (Bucket, Bucket) {
 }
 
 // A search reads the home of every record that it could match, at every point of a reshuffle.
-pub proof fn home_is_read(placement: Placement, known: [u32?], hashes: [u32]) {
+pub proof fn home_is_read(placement: Placement, known: Known, hashes: [u32]) {
   require hashes.size == placement.layout.attribute_count, agrees(known, hashes)
   claim placement.buckets(known).has(placement.home(hashes))
 

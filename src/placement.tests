@@ -39,7 +39,28 @@ test "a record changes home when its pair is done" {
 }
 
 test "halfway, a search uses the new layout for the pairs that are done" {
-  expect started().buckets([0b001, none]) == [0b001, 0b101]
-  expect started().advanced(:forwards).advanced(:forwards).buckets([0b001, none])
+  expect started().buckets([[0b001], []]) == [0b001, 0b101]
+  expect started().advanced(:forwards).advanced(:forwards).buckets([[0b001], []])
     == [0b001, 0b011, 0b101]
+}
+
+type FewHashes = List<u32> where it.size <= 4
+
+// What each of the one-value searches knows of an attribute.
+fn one_at_a_time(hashes: [u32]) -> List<List<u32>> {
+  if hashes.is_empty() { [[]] } else { hashes.map(hash => [hash]) }
+}
+
+test "a search reads what its one-value searches would, each bucket once" (
+  firsts: FewHashes,
+  seconds: FewHashes,
+) {
+  var placement = started()
+  for _ in 0..each(0..=4) { placement = placement.advanced(:forwards) }
+  var expected = Set<Bucket>()
+  for first in one_at_a_time(firsts) {
+    for second in one_at_a_time(seconds) { expected.extend(placement.buckets([first, second])) }
+  }
+
+  expect placement.buckets([firsts, seconds]).sorted() == expected.keys().sorted()
 }

@@ -22,11 +22,7 @@ pub fn Census.count(edit self, record_hashes: [u32]) {
 // The taker's present bits sort its values into groups, and the new bit has to split at least half
 // of those. If not, searches would read fewer buckets, but much the same records crowded into them.
 pub fn Census.can_use(self, handover: Handover) -> Bool {
-  var owned: u32 = 0
-  for slot, owner in handover.target.owners {
-    if owner == handover.taker { owned |= u32(1) << slot }
-  }
-
+  owned = handover.target.mask_of(handover.taker)
   before = @groups(handover.taker, owned & ~(u32(1) << handover.slot))
   split = @groups(handover.taker, owned) - before
   split > 0 and split * 2 >= before

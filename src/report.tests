@@ -16,9 +16,9 @@ fn real_reads(placement: Placement, named: Named) -> F64 {
   cases = hash_count.pow(named.size)
   var total = 0
   for case in 0..cases {
-    var known = List<u32?>.filled(attributes.size, none)
+    var known = List.filled(attributes.size, List<u32>())
     for at, attribute in named {
-      known[attribute] = u32(case / hash_count.pow(at) % hash_count)
+      known[attribute] = [u32(case / hash_count.pow(at) % hash_count)]
     }
 
     total += placement.buckets(known).size
