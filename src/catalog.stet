@@ -79,12 +79,6 @@ pub fn Catalog.named_by(self, query: Query) -> List<Attribute> {
   named
 }
 
-// Between reshuffles, the tally charges a search with just as many reads as it really makes.
-pub proof fn reads_are_counted_truly(catalog: Catalog, query: Query) {
-  require query.values.size == catalog.columns.size, catalog.placement.reshuffle is none
-  claim catalog.buckets_for(query).size == catalog.placement.layout.reads(catalog.named_by(query))
-}
-
 // No record that matches a search belongs in a bucket that the search leaves out.
 pub proof fn no_match_is_missed(catalog: Catalog, query: Query, record: List<Text>) {
   require query.values.size == catalog.columns.size, record.size == catalog.columns.size

@@ -12,7 +12,7 @@ import ./query { Query }
 import ./report
 import ./sheet
 import ./store { Store }
-import ./tally
+import ./tally { Search }
 import ./tuning
 
 // A reshuffle only starts if it lowers the reads for the tally that was just loaded.
@@ -136,11 +136,11 @@ fn add(folder: Path, file: Path?) {
 fn search(folder: Path, terms: [Text]) {
   claim before Store.search(opened, query) { was_asked(query, opened.catalog, terms) }
 
-  // Each search is tallied once, under the attributes that it named.
+  // Each search is tallied once, as the query that it ran.
   claim tally.save_search.calls.size <= 1
   claim if succeeds { tally.save_search called }
-  claim before tally.save_search(_, _, named) {
-    any Store.search(opened, query) returned _ { named == opened.catalog.named_by(query) }
+  claim before tally.save_search(_, _, made) {
+    any Store.search(opened, query) returned _ { made == Search.of(opened.catalog, query) }
   }
 
   opened = Store.open(folder, :reading)
@@ -149,7 +149,7 @@ fn search(folder: Path, terms: [Text]) {
   var found = opened.search(query)
 
   // It's recorded within its turn, so the tally can't change while a writer acts on it.
-  why_not = try_to_record(folder, catalog.attribute_count(), catalog.named_by(query))
+  why_not = try_to_record(folder, catalog.attribute_count(), Search.of(catalog, query))
   _ = take opened  // A slow reader of the output mustn't keep writers waiting.
   if why_not is some(why) {
     io.print_error("attrhash: this search wasn't recorded: {why}")
@@ -165,8 +165,8 @@ fn search(folder: Path, terms: [Text]) {
 
 // Returns why not, if the tally can't be saved, as on a full or read-only disk. The search's answer
 // is still right.
-fn try_to_record(folder: Path, attribute_count: Size, named: tally.Named) -> Text? {
-  tally.save_search(folder, attribute_count, named) catch e {
+fn try_to_record(folder: Path, attribute_count: Size, made: Search) -> Text? {
+  tally.save_search(folder, attribute_count, made) catch e {
     return match e {
       Damaged(damaged) => damaged.what
       io.Error(failure) => "{failure.unquoted()}"

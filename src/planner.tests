@@ -1,4 +1,5 @@
 import ./catalog { hash }
+import ./tally { Search }
 
 fn layout_of(shares: [Int]) -> Layout {
   Layout.of_shares(shares) else panic("the shares are valid")
@@ -18,9 +19,8 @@ fn settled_shares(
 ) -> List<Int> {
   var layout = layout_of(shares)
   census = census_of(layout, value_counts)
-  while best_handover(layout, Tally { searches }, census) is some(handover) {
-    layout = handover.target
-  }
+  tally = Tally { searches: searches.map(named => Search { named }) }
+  while best_handover(layout, tally, census) is some(handover) { layout = handover.target }
 
   List.filled_by(shares.size, attribute => layout.share_of(attribute))
 }
@@ -37,9 +37,17 @@ test "no bit moves on a tie, or with no searches" {
   expect settled_shares([4, 1], [], [1000, 1000]) == [4, 1]
 }
 
+test "several values can rule out one of the donor's bits, or all of them" {
+  layout = layout_of([2, 1])
+  census = census_of(layout, [1000, 1000])
+  tally = Tally { searches: [Search { named: [1], known: [[], [0b000, each(0b001, 0b011)]] }] }
+  differ_in_both = tally.searches[0].known[1].has(0b011)
+  expect best_handover(layout, tally, census)?.slot == if differ_in_both { none } else { 1 }
+}
+
 test "an attribute only takes a bit that tells its values apart" {
   layout = layout_of([3, 1])
-  tally = Tally { searches: [[1]] }
+  tally = Tally { searches: [Search { named: [1] }] }
   var census = Census.new(layout)
   expect best_handover(layout, tally, census) is none
 
@@ -125,7 +133,10 @@ test "the handover is the best there is" (shares: [Share; 3], searches: Searches
 
   layout = layout_of(start)
   attributes: List<Attribute> = [0, 1, 2]
-  tally = Tally { searches: searches.map(named => attributes.filter(each => named[each])) }
+  tally = Tally {
+    searches: searches.map(named => Search { named: attributes.filter(each => named[each]) }),
+  }
+
   chosen = best_handover(layout, tally, census_of(layout, [1000, 1000, 1000]))
   expect (chosen is none) == (fewest == model_reads(start, searches))
   if chosen is some(handover) { expect tally.reads(handover.target) == fewest }

@@ -1,6 +1,6 @@
 import ./layout { Attribute }
 import ./placement { Placement }
-import ./tally { Named }
+import ./tally { Named, Search }
 
 const attributes: List<Attribute> = [0, 1, 2]
 const hash_count = 16  // An address has four bits, so that's all of a hash that matters.
@@ -41,7 +41,10 @@ test "the reads that status gives are those that searches make, at any point of 
     for _ in 0..pairs { catalog.placement = catalog.placement.advanced(:forwards) }
   }
 
-  tally = Tally { searches: choices.map(chosen => attributes.filter(each => chosen[each])) }
+  tally = Tally {
+    searches: choices.map(chosen => Search { named: attributes.filter(each => chosen[each]) }),
+  }
+
   lines = status(catalog, tally)
   var total = 0.0
   for at, (named, count) in tally.habits() {

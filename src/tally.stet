@@ -1,11 +1,11 @@
-// Which attributes the latest searches named. It has a file of its own, so that searches can share
-// the pages and never write to them. That file has a marker, the encoded tally, and a CRC-32 of
-// both.
+// What the latest searches knew of the address. It has a file of its own, so that searches can
+// share the pages and never write to them. That file has a marker, the encoded tally, and a CRC-32
+// of both.
 import bytes { Bytes }
 import crc
 import io
-import ./catalog { Catalog, reads_are_counted_truly }
-import ./layout { Attribute, Layout }
+import ./catalog { Catalog }
+import ./layout { Attribute, Known, Layout }
 import ./placement { Placement }
 import ./problem { Damaged }
 import ./query { Query }
@@ -17,24 +17,57 @@ const checksum_size = 4
 
 pub type Named = List<Attribute>  // The attributes that one search named, in rising order.
 
-pub data Tally { searches: List<Named> = [] }  // The oldest is first.
+// With one value for each attribute, any values cost the same. So a search only keeps its hashes if
+// it gave some attribute several.
+pub data Search { named: Named, known: Known = [] }
+
+pub Search is Bytes {
+  version = 2
+  fn upgrade(take named: Named) -> Search { Search { named } }
+}
+
+pub fn Search.of(catalog: Catalog, query: Query) -> Search {
+  require query.values.size == catalog.columns.size
+
+  known = catalog.known_to(query)
+  named = catalog.named_by(query)
+  if known.any(hashes => hashes.size > 1) { Search { named, known } } else { Search { named } }
+}
+
+pub fn Search.has_several_values(self) -> Bool { not @known.is_empty() }
+
+// How many buckets it would read, with this layout.
+pub fn Search.reads(self, layout: Layout) -> Int {
+  layout.reads(@named) * layout.combinations(@known)
+}
+
+fn Search.suits(self, attribute_count: Size) -> Bool {
+  @named.all(attribute => attribute < attribute_count)
+    and (@known.is_empty() or @known.size == attribute_count)
+}
+
+pub data Tally { searches: List<Search> = [] }  // The oldest is first.
   where searches.size <= remembered_searches
 
 pub Tally is Bytes { is_saved = true }
 
-pub fn Tally.record(edit self, take named: Named) {
-  claim @searches == (old @searches).last_items(remembered_searches - 1) + [old named]
+pub fn Tally.record(edit self, take search: Search) {
+  claim @searches == (old @searches).last_items(remembered_searches - 1) + [old search]
 
   if @searches.size == remembered_searches { _ = @searches.remove(0) }
-  @searches.push(named)
+  @searches.push(search)
 }
 
 // How many buckets all the recorded searches would read, with this layout.
 pub fn Tally.reads(self, layout: Layout) -> Int {
-  // Every search counts once, and doubles its reads for each bit that it doesn't know.
-  claim result == @searches.sum(named => 1 << layout.owners.count(owner => not named.has(owner)))
+  // Every search counts once. It doubles its reads for each bit that it doesn't know, and makes
+  // them for each way that its values set the other bits.
+  claim result == @searches.sum(search => {
+    (1 << layout.owners.count(owner => not search.named.has(owner)))
+      * layout.combinations(search.known)
+  })
 
-  @searches.sum(named => layout.reads(named))
+  @searches.sum(search => search.reads(layout))
 }
 
 // The reads to expect, times the number of pairs. Each pair counts for the layout that it follows.
@@ -45,13 +78,19 @@ pub spec fn Tally.weighted_reads(self, placement: Placement) -> Int {
   done * @reads(under_way.target) + (pairs - done) * @reads(placement.layout)
 }
 
+// Between reshuffles, the tally charges a search with just as many reads as it really makes.
+proof fn reads_are_counted_truly(catalog: Catalog, query: Query) {
+  require query.values.size == catalog.columns.size, catalog.placement.reshuffle is none
+  claim catalog.buckets_for(query).size == Search.of(catalog, query).reads(catalog.placement.layout)
+}
+
 // If these are the recorded searches, that's the number of buckets they'd read if they were made
 // again, in any store that isn't reshuffling.
 pub proof fn reads_are_real(tally: Tally, catalog: Catalog, queries: [Query]) {
   require catalog.placement.reshuffle is none, queries.size == tally.searches.size
   require every at, query in queries {
     query.values.size == catalog.columns.size
-      and catalog.named_by(query) == tally.searches[at]
+      and Search.of(catalog, query) == tally.searches[at]
       and catalog.buckets_for(query) returns _
   }
 
@@ -59,7 +98,7 @@ pub proof fn reads_are_real(tally: Tally, catalog: Catalog, queries: [Query]) {
     == queries.sum(query => catalog.buckets_for(query).size)
 
   prove every at, query in queries {
-    catalog.buckets_for(query).size == catalog.placement.layout.reads(tally.searches[at])
+    catalog.buckets_for(query).size == tally.searches[at].reads(catalog.placement.layout)
   } by {
     reads_are_counted_truly(catalog, query)
   }
@@ -68,7 +107,7 @@ pub proof fn reads_are_real(tally: Tally, catalog: Catalog, queries: [Query]) {
 // Each kind of search and how often it was made, with the commonest first.
 pub fn Tally.habits(self) -> List<(Named, Int)> {
   var counts = Map<Named, Int>()
-  for named in @searches { counts.increment(named) }
+  for search in @searches { counts.increment(search.named) }
   counts
     .map((named, count) => (copy named, count))
     .sorted_by(((named, count)) => (-count, named[..]))
@@ -81,11 +120,11 @@ pub fn load(folder: Path, attribute_count: Size) -> Tally {
 
 // A search that names no attribute reads every bucket whatever the layout, so it isn't recorded,
 // and doesn't push out one that matters.
-pub fn save_search(folder: Path, attribute_count: Size, named: Named) {
-  if named.is_empty() { return }
+pub fn save_search(folder: Path, attribute_count: Size, search: Search) {
+  if search.named.is_empty() { return }
   io.update("{folder}/tally", contents => {
     var tally = if contents is some(saved) { decode(saved, attribute_count) } else { Tally {} }
-    tally.record(named)
+    tally.record(search)
     with_checksum(bytes.encode(tally))
   })
 }
@@ -97,7 +136,7 @@ fn decode(saved: [u8], attribute_count: Size) -> Tally {
 
   if checked_contents(saved) is some(encoded)
       and bytes.try_decode<Tally>(encoded) is some(tally)
-      and tally.searches.all(named => named.all(attribute => attribute < attribute_count)) {
+      and tally.searches.all(search => search.suits(attribute_count)) {
     return tally
   }
 

@@ -1,24 +1,49 @@
+fn tally_of(habits: [Named]) -> Tally { Tally { searches: habits.map(named => Search { named }) } }
+
 test "old searches give way to new ones" {
   var tally = Tally {}
-  for _ in 0..1000 { tally.record([0]) }
-  for _ in 0..600 { tally.record([1, 2]) }
+  for _ in 0..1000 { tally.record(Search { named: [0] }) }
+  for _ in 0..600 { tally.record(Search { named: [1, 2] }) }
   expect tally.habits() == [([1, 2], 600), ([0], 400)]
 }
 
 test "a search reads twice the buckets for each bit that it doesn't know" {
   layout = Layout.of_shares([3, 2, 1]) else panic("the shares are valid")
-  expect Tally { searches: [[0], [0], [1, 2], [0, 1, 2]] }.reads(layout) == 8 + 8 + 8 + 1
+  expect tally_of([[0], [0], [1, 2], [0, 1, 2]]).reads(layout) == 8 + 8 + 8 + 1
   expect Tally {}.reads(layout) == 0
 }
 
+test "a search with several values is charged for each pattern that they make" {
+  layout = Layout.of_shares([2, 1]) else panic("the shares are valid")
+  tally = Tally { searches: [Search { named: [1], known: [[], [0b000, 0b001, 0b100]] }] }
+  expect tally.reads(layout) == 4 * 2
+  expect layout.handing_over(0, 1).map(target => tally.reads(target)) == 2 * 3
+  expect layout.handing_over(1, 1).map(target => tally.reads(target)) == 2 * 2
+}
+
+test "the hashes of several values are saved, and have to suit the store" {
+  tally = Tally { searches: [Search { named: [0] }, Search { named: [1], known: [[], [7, 7]] }] }
+  saved = with_checksum(bytes.encode(tally))
+  expect decode(saved, 2) == tally
+  expect decode(saved, 3) fails Damaged { .. }
+}
+
+test "a tally from before searches had several values counts as it did" {
+  saved: List<u8> = [
+    0x74, 0x61, 0x6c, 0x6c, 0x79, 0x0a, 0x81, 0xf0, 0x80, 0x63, 0x41, 0x00, 0x42, 0x00, 0x01, 0x41,
+    0x00, 0x5f, 0xc8, 0x32, 0x89,
+  ]
+  expect decode(saved, 2) == tally_of([[0], [0, 1], [0]])
+}
+
 test "a tally of another store's attributes is damaged" {
-  saved = with_checksum(bytes.encode(Tally { searches: [[0, 2]] }))
-  expect decode(saved, 3).searches == [[0, 2]]
+  saved = with_checksum(bytes.encode(tally_of([[0, 2]])))
+  expect decode(saved, 3) == tally_of([[0, 2]])
   expect decode(saved, 2) fails Damaged { .. }
 }
 
 test "a change to any byte of the file is noticed, and so is a change to its size" {
-  saved = with_checksum(bytes.encode(Tally { searches: [[0], [0, 1], [0]] }))
+  saved = with_checksum(bytes.encode(tally_of([[0], [0, 1], [0]])))
   for at in 0..saved.size {
     for flipped in 1..=255 {
       var changed = copy saved
@@ -33,7 +58,7 @@ test "a change to any byte of the file is noticed, and so is a change to its siz
 }
 
 test "no part of the file passes for the whole" {
-  saved = with_checksum(bytes.encode(Tally { searches: [[0], [0, 1], [0]] }))
+  saved = with_checksum(bytes.encode(tally_of([[0], [0, 1], [0]])))
   for start in 1..saved.size {
     for end in start..=saved.size { expect decode(saved[start..end], 20) fails Damaged { .. } }
   }
