@@ -3,7 +3,7 @@ import ./catalog { Catalog }
 import ./layout { Layout }
 import ./placement { Placement, Reshuffle }
 import ./planner { Handover }
-import ./tally { Named, Tally }
+import ./tally { Habit, Tally }
 
 pub fn status(catalog: Catalog, tally: Tally) -> List<Text> {
   placement = catalog.placement
@@ -12,11 +12,7 @@ pub fn status(catalog: Catalog, tally: Tally) -> List<Text> {
     "bits: {shares(catalog, placement.layout)}",
   ]
 
-  for (named, count) in tally.habits() {
-    names = named.map(attribute => copy catalog.columns[attribute]).join(" and ")
-    lines.push("{count.with_noun("search", "searches")} by {names}: {reads_of(named, placement)}")
-  }
-
+  for habit in tally.habits() { lines.push(habit_line(catalog, habit)) }
   lines.push(expected_reads(tally, placement))
   if placement.reshuffle is some(under_way) {
     lines.push(
@@ -57,13 +53,21 @@ pub fn no_handover(catalog: Catalog, tally: Tally) -> Text {
 
 pub fn records(count: Size) -> Text { count.with_noun("record", "records") }
 
-// During a reshuffle, searches by the same attributes differ in how many buckets they read.
-fn reads_of(named: Named, placement: Placement) -> Text {
-  if placement.reshuffle is none {
-    return "{placement.layout.reads(named).with_noun("bucket", "buckets")} each"
+fn habit_line(catalog: Catalog, habit: Habit) -> Text {
+  names = habit.named.map(attribute => copy catalog.columns[attribute]).join(" and ")
+  kind = if habit.has_several_values { ", with several values" } else { "" }
+  "{habit.tally.searches.size.with_noun("search", "searches")} by {names}{kind}: "
+    + reads_of(habit, catalog.placement)
+}
+
+// During a reshuffle, or with several values, searches by the same attributes differ in how many
+// buckets they read.
+fn reads_of(habit: Habit, placement: Placement) -> Text {
+  if placement.reshuffle is none and not habit.has_several_values {
+    return "{placement.layout.reads(habit.named).with_noun("bucket", "buckets")} each"
   }
 
-  "{placement.expected(layout => layout.reads(named)).to_fixed(2)} buckets on average"
+  "{average_reads(habit.tally, placement)} buckets on average"
 }
 
 fn shares(catalog: Catalog, layout: Layout) -> Text {

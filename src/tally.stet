@@ -104,13 +104,17 @@ pub proof fn reads_are_real(tally: Tally, catalog: Catalog, queries: [Query]) {
   }
 }
 
-// Each kind of search and how often it was made, with the commonest first.
-pub fn Tally.habits(self) -> List<(Named, Int)> {
-  var counts = Map<Named, Int>()
-  for search in @searches { counts.increment(search.named) }
-  counts
-    .map((named, count) => (copy named, count))
-    .sorted_by(((named, count)) => (-count, named[..]))
+// The searches that named the same attributes, with several values or without.
+pub data Habit { named: Named, has_several_values: Bool, tally: Tally }
+
+// The commonest is first. Of two that differ in nothing else, the one with several values is last.
+pub fn Tally.habits(self) -> List<Habit> {
+  @searches
+    .group_by(search => (copy search.named, search.has_several_values()))
+    .map(((named, has_several_values), searches) => {
+      Habit { named, has_several_values, tally: Tally { searches } }
+    })
+    .sorted_by(habit => (-habit.tally.searches.size, habit.named[..], habit.has_several_values))
 }
 
 pub fn load(folder: Path, attribute_count: Size) -> Tally {

@@ -4,7 +4,8 @@ test "old searches give way to new ones" {
   var tally = Tally {}
   for _ in 0..1000 { tally.record(Search { named: [0] }) }
   for _ in 0..600 { tally.record(Search { named: [1, 2] }) }
-  expect tally.habits() == [([1, 2], 600), ([0], 400)]
+  expect tally.habits().map(habit => (copy habit.named, habit.tally.searches.size))
+    == [([1, 2], 600), ([0], 400)]
 }
 
 test "a search reads twice the buckets for each bit that it doesn't know" {
