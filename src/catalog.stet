@@ -68,12 +68,12 @@ pub fn Catalog.buckets_for(self, query: Query) -> List<Bucket> {
 pub fn Catalog.named_by(self, query: Query) -> List<Attribute> {
   require query.values.size == @columns.size
   claim every attribute in 0..@attribute_count() {
-    result.has(attribute) == (query.values[attribute] is not none)
+    result.has(attribute) == not query.values[attribute].is_empty()
   }
 
   var named = List<Attribute>()
   for attribute in 0..@attribute_count() {
-    if query.values[attribute] is not none { named.push(attribute) }
+    if not query.values[attribute].is_empty() { named.push(attribute) }
   }
 
   named
@@ -100,14 +100,10 @@ pub fn Catalog.known_to(self, query: Query) -> Known {
   require query.values.size == @columns.size
   claim result.size == @attribute_count()
   claim every i in 0..result.size {
-    if query.values[i] is some(value) { result[i] == [hash(value)] } else { result[i].is_empty() }
+    result[i] == query.values[i].keys().map(value => hash(value))
   }
 
-  query.values[..@attribute_count()].map(value => if value is some(text) {
-    [hash(text)]
-  } else {
-    []
-  })
+  query.values[..@attribute_count()].map(values => values.map(value => hash(value)))
 }
 
 // This is part of the file format: with another hash, no saved record would be found.

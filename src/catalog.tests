@@ -6,9 +6,9 @@ test "only attributes choose a bucket" {
   catalog = Catalog.parse(["country=4", "year=4"], ["title"])
   expect catalog.columns == ["country", "year", "title"]
   expect catalog.home_of(["", "a", each("Lima", "Cusco")]) == 0x59
-  expect catalog.buckets_for(Query { values: ["", "a", none] }) == [0x59]
-  expect catalog.buckets_for(Query { values: ["", none, none] }).size == 16
-  expect catalog.buckets_for(Query { values: [none, none, "Lima"] }).size == 256
+  expect catalog.buckets_for(Query.parse(catalog.columns, ["country=", "year=a"])) == [0x59]
+  expect catalog.buckets_for(Query.parse(catalog.columns, ["country="])).size == 16
+  expect catalog.buckets_for(Query.parse(catalog.columns, ["title=Lima"])).size == 256
 }
 
 test "columns need names of their own, and attributes need bits" {

@@ -62,11 +62,12 @@ type Command =
   // make a store, from NAME=BITS for each attribute
   | create(store: cli.File, attributes: List<Text>, Create)
   | add(store: cli.File, csv: cli.File?)  // add the records in a CSV file, or on standard input
-  | search(store: cli.File, terms: List<Text>)  // print the records that have every NAME=VALUE
-  | remove(store: cli.File, terms: Terms)  // remove the records that have every NAME=VALUE
-  | status(store: cli.File)  // show the bits, the tally and the expected reads
-  | tune(store: cli.File, Tune)  // move bits to the attributes that people search by
-  | check(store: cli.File)  // read the whole store, and report any damage
+  // print the records that have one of the values given for each NAME
+  | search(store: cli.File, terms: List<Text>)
+  | remove(store: cli.File, terms: Terms)  // remove the records that a search would print
+  | status(store: cli.File)                // show the bits, the tally and the expected reads
+  | tune(store: cli.File, Tune)            // move bits to the attributes that people search by
+  | check(store: cli.File)                 // read the whole store, and report any damage
 
 type Terms = List<Text> where it.size > 0  // A forgotten term mustn't empty the store.
 

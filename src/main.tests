@@ -565,3 +565,26 @@ test "a search that's made before a group is recorded in time for it" with scena
     expect output_of("status p").contains("2 of 8 pairs done") == came_first
   })
 }
+
+test "a search with several values is one search, which reads each bucket once" with scenarios {
+  with_store(() => {
+    expect run_command("search s photographer=Sidibe year=1956 photographer=Keita year=1956")
+      == CommandResult {
+        stdout: "{header}Keita,Mali,1956,Two women\nSidibe,Mali,1956,The twist\n",
+        stderr: "found 2 records, reading 4 of 16 buckets\n",
+      }
+
+    // None of these gives an attribute two values, and the last names no attribute.
+    for terms in ["year=1956 year=1956", "year=1956 title=A title=B", "title=A title=B"] {
+      _ = output_of("search s {terms}")
+    }
+
+    expect output_of("status s").ends_with("""
+      year=1
+      2 searches by year: 8 buckets each
+      1 search by photographer and year, with several values: 4.00 buckets on average
+      expected reads: 6.67 buckets a search
+
+      """)
+  })
+}

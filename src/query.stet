@@ -3,8 +3,10 @@ import ./problem { Refused }
 
 pub type Record = List<Text>  // A value for each of the store's columns.
 
-// For each column, the value that a record must have, or none if any will do.
-pub data Query { values: List<Text?> }
+const max_values = 500  // For one column.
+
+// For each column, the values of which a record must have one. With no values, any will do.
+pub data Query { values: List<Set<Text>> }
 
 // Reads terms such as "country=Peru".
 pub fn Query.parse(columns: [Text], terms: [Text]) -> Query {
@@ -13,66 +15,82 @@ pub fn Query.parse(columns: [Text], terms: [Text]) -> Query {
   // It asks for what each term says, and for nothing else.
   claim if succeeds {
     every term in terms {
-      any column in 0..columns.size { says(term, columns[column], result.values[column]) }
+      any column in 0..columns.size {
+        any value in result.values[column] { says(term, columns[column], value) }
+      }
     }
   }
 
   claim if succeeds {
-    every column, value in result.values {
-      value is none or any term in terms { says(term, columns[column], value) }
+    every column, values in result.values {
+      values.size <= 500 and are_given(values, columns[column], terms)
     }
   }
 
-  // It only refuses a term that names no column, or one that an earlier term has named.
-  claim succeeds == every at in 0..terms.size { is_fair(terms, at, columns) }
-
-  var values = List<Text?>.filled(columns.size, none)
-  for at, term in terms {
-    invariant every done in 0..at { is_fair(terms, done, columns) }
-    invariant every done in 0..at {
-      columns.find_where(each => each == terms[done].cut('=').0) is some(column)
-        and says(terms[done], columns[column], values[column])
+  // It only refuses a term that names no column, or too many values for one.
+  claim if fails {
+    (any term in terms { not names_a_column(term, columns) }) or any name in columns {
+      any values: Set<Text> { values.size > 500 and are_given(values, name, terms) }
     }
-
-    invariant every column, value in values {
-      value is none or any done in 0..at { says(terms[done], columns[column], value) }
-    }
-
-    (name, some(value)) = term.cut('=') else fail Refused { why: "\"{term}\" isn't NAME=VALUE" }
-    column = columns.find_where(each => each == name)
-      else fail Refused { why: "there's no column \"{name}\". The store has {columns.join(", ")}" }
-
-    if values[column] is not none { fail Refused { why: "{name} is given twice" } }
-    values[column] = value
   }
 
-  Query { values }
+  var query = Query { values: List.filled(columns.size, Set<Text>()) }
+  for term in terms {
+    (column, value) = split(term, columns, "NAME=VALUE")
+    allow(edit query.values[column], value, columns[column])
+  }
+
+  query
+}
+
+// Returns the position of the column that a term names, and what follows its first =.
+fn split(term: Text, columns: [Text], form: Str) -> (Size, Text) {
+  claim succeeds == names_a_column(term, columns)
+  claim if succeeds {
+    result.0 < columns.size and says(term, columns[result.0], result.1)
+  }
+
+  (name, some(rest)) = term.cut('=') else fail Refused { why: "\"{term}\" isn't {form}" }
+  column = columns.find_where(each => each == name)
+    else fail Refused { why: "there's no column \"{name}\". The store has {columns.join(", ")}" }
+
+  (column, rest)
+}
+
+fn allow(edit values: Set<Text>, value: Text, name: Str) {
+  values.add(value)
+  if values.size > max_values {
+    fail Refused { why: "{name} is given more than {max_values} different values" }
+  }
 }
 
 // Whether a term is this name, its first =, and this value.
-spec fn says(term: Text, name: Text, value: Text?) -> Bool {
-  value is some(text) and not name.has('=') and term.bytes == name.bytes + ['='] + text.bytes
+spec fn says(term: Text, name: Text, value: Text) -> Bool {
+  not name.has('=') and term.bytes == name.bytes + ['='] + value.bytes
 }
 
-// Whether the term at this position names a column that no earlier one does.
-spec fn is_fair(terms: [Text], at: Int, columns: [Text]) -> Bool {
-  terms.get(at) is some(term)
-    and term.has('=')
-    and columns.any(column => column == term.cut('=').0)
-    and every earlier in 0..at { terms[earlier].cut('=').0 != term.cut('=').0 }
+spec fn names_a_column(term: Text, columns: [Text]) -> Bool {
+  term.has('=') and columns.any(column => column == term.cut('=').0)
+}
+
+// Whether some term gives each of these values to the column of this name.
+spec fn are_given(values: Set<Text>, name: Text, terms: [Text]) -> Bool {
+  every value in values {
+    any term in terms { says(term, name, value) }
+  }
 }
 
 pub spec fn Query.is_met_by(self, record: [Text]) -> Bool {
   record.size == @values.size
-    and every column, value in @values { value is none or value == record[column] }
+    and every column, values in @values { values.is_empty() or values.has(record[column]) }
 }
 
 pub fn Query.matches(self, record: [Text]) -> Bool {
   require record.size == @values.size
   claim result == @is_met_by(record)
 
-  for column, value in @values {
-    if value is some(wanted) and wanted != record[column] { return false }
+  for column, values in @values {
+    if not values.is_empty() and not values.has(record[column]) { return false }
   }
 
   true

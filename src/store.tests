@@ -43,7 +43,7 @@ test "remove takes the records that match, and no others" {
   create_store()
   _ = add([["Peru", "1971", "Lima"], ["Peru", "1971", "Cusco"], ["Mali", "1980", "Lima"]])
   opened = Store.open("store", :writing)
-  expect opened.remove(Query { values: [none, none, "Lima"] }) == 2
+  expect opened.remove(Query.parse(opened.catalog.columns, ["title=Lima"])) == 2
   expect search([]).records == [["Peru", "1971", "Cusco"]]
   expect Store.open("store", :reading).check() == 1
 }
@@ -71,7 +71,8 @@ test "check finds a record that's lost, doubled or in the wrong bucket" {
 // With so few values, generated records and searches often meet. Long titles overflow their pages.
 type Value = Int where 0 <= it < 5
 data Picture { country: Value, year: Value, title: Value }
-data Wanted { country: Value?, year: Value?, title: Value? }
+type Values = List<Value> where it.size <= 3
+data Wanted { country: Values = [], year: Values = [], title: Values = [] }
 type SmallSlot = Int where 0 <= it < 4
 type FewPairs = Int where 1 <= it <= 5
 
@@ -87,14 +88,18 @@ fn Picture.record(self) -> Record { ["{@country}", "{@year}", title_text(@title)
 
 fn Wanted.query(self) -> Query {
   Query {
-    values: [@country.map(n => "{n}"), @year.map(n => "{n}"), @title.map(n => title_text(n))],
+    values: [
+      Set.of(@country.map(n => "{n}")),
+      Set.of(@year.map(n => "{n}")),
+      Set.of(@title.map(n => title_text(n))),
+    ],
   }
 }
 
 fn Wanted.covers(self, picture: Picture) -> Bool {
-  (@country is none or @country == picture.country)
-    and (@year is none or @year == picture.year)
-    and (@title is none or @title == picture.title)
+  (@country.is_empty() or @country.has(picture.country))
+    and (@year.is_empty() or @year.has(picture.year))
+    and (@title.is_empty() or @title.has(picture.title))
 }
 
 fn reshuffle_some(slot: Slot, direction: Direction, pairs: Size) {
@@ -137,7 +142,7 @@ test "the store agrees with a plain set, through any reshuffles" (steps: List<St
     _ = Store.open("store", :reading).check()
   }
 
-  expect_search(Wanted { country: none, year: none, title: none }, model)
+  expect_search(Wanted {}, model)
 }
 
 test "every search is exact after each pair of a reshuffle, either way, whichever bit moves" {
@@ -145,14 +150,12 @@ test "every search is exact after each pair of a reshuffle, either way, whicheve
   pictures = List.filled_by(25, n => Picture { country: n / 5, year: n % 5, title: n % 3 })
   _ = add(pictures.map(picture => picture.record()))
   slot = each(0..4)
-  choices: List<Value?> = [none, 0, 1, 2, 3, 4]
+  choices: List<Values> = [[], [0], [1], [2], [3], [4], [0, 3], [4, 1, 2]]
   almost_and_back = List.filled(7, Direction.forwards) + List.filled(7, Direction.backwards)
   for direction in almost_and_back + List.filled(8, Direction.forwards) {
     reshuffle_some(slot, direction, 1)
     for country in choices {
-      for year in choices {
-        expect_search(Wanted { country, year, title: none }, Set.of(pictures))
-      }
+      for year in choices { expect_search(Wanted { country, year }, Set.of(pictures)) }
     }
   }
 
