@@ -62,14 +62,22 @@ type Command =
   // make a store, from NAME=BITS for each attribute
   | create(store: cli.File, attributes: List<Text>, Create)
   | add(store: cli.File, csv: cli.File?)  // add the records in a CSV file, or on standard input
-  // print the records that have one of the values given for each NAME
-  | search(store: cli.File, terms: List<Text>)
-  | remove(store: cli.File, terms: Terms)  // remove the records that a search would print
-  | status(store: cli.File)                // show the bits, the tally and the expected reads
-  | tune(store: cli.File, Tune)            // move bits to the attributes that people search by
-  | check(store: cli.File)                 // read the whole store, and report any damage
+  | search(store: cli.File, Wanted)       // print the records that have a value given for each NAME
+  | remove(store: cli.File, Unwanted)     // remove the records that a search would print
+  | status(store: cli.File)               // show the bits, the tally and the expected reads
+  | tune(store: cli.File, Tune)           // move bits to the attributes that people search by
+  | check(store: cli.File)                // read the whole store, and report any damage
 
-type Terms = List<Text> where it.size > 0  // A forgotten term mustn't empty the store.
+data Wanted {
+  terms: List<Text>,  // NAME=VALUE. Repeat a NAME for a choice of values
+  spans: List<Text>,  // give NAME each whole number from LOW to HIGH
+}
+
+// A forgotten term mustn't empty the store.
+data Unwanted {
+  terms: List<Text>,  // NAME=VALUE. Repeat a NAME for a choice of values
+  spans: List<Text>,  // give NAME each whole number from LOW to HIGH
+} where terms.size + spans.size > 0, "remove needs a term or a span"
 
 data Create {
   fields: List<Text>,  // a column that's stored, but has no part in the address
@@ -83,6 +91,8 @@ data Tune {
 type Count = Int where it >= 1
 
 Command is cli.Cli
+Wanted is cli.Cli { terms as "TERMS", spans as "--span NAME=LOW..HIGH" }
+Unwanted is cli.Cli { terms as "TERMS", spans as "--span NAME=LOW..HIGH" }
 Tune is cli.Cli { pairs as "--pairs N", groups as "--groups N" }
 Create is cli.Cli { fields as "--field NAME" }
 
@@ -106,8 +116,8 @@ fn run(command: Command) {
   match command {
     :create(folder, attributes, options) => create(folder.path(), attributes, options.fields)
     :add(folder, file) => add(folder.path(), file?.path())
-    :search(folder, terms) => search(folder.path(), terms)
-    :remove(folder, terms) => remove(folder.path(), terms)
+    :search(folder, wanted) => search(folder.path(), wanted.terms, wanted.spans)
+    :remove(folder, unwanted) => remove(folder.path(), unwanted.terms, unwanted.spans)
     :status(folder) => status(folder.path())
     :tune(folder, options) => {
       tuning.tune(folder.path(), options.pairs, options.groups)
@@ -134,8 +144,8 @@ fn add(folder: Path, file: Path?) {
   print_line("added {report.records(added)}{repeats}")
 }
 
-fn search(folder: Path, terms: [Text]) {
-  claim before Store.search(opened, query) { was_asked(query, opened.catalog, terms) }
+fn search(folder: Path, terms: [Text], spans: [Text]) {
+  claim before Store.search(opened, query) { was_asked(query, opened.catalog, terms, spans) }
 
   // Each search is tallied once, as the query that it ran.
   claim tally.save_search.calls.size <= 1
@@ -146,7 +156,7 @@ fn search(folder: Path, terms: [Text]) {
 
   opened = Store.open(folder, :reading)
   catalog = copy opened.catalog
-  query = Query.parse(catalog.columns, as_typed(terms))
+  query = Query.parse(catalog.columns, as_typed(terms), as_typed(spans))
   var found = opened.search(query)
 
   // It's recorded within its turn, so the tally can't change while a writer acts on it.
@@ -177,11 +187,11 @@ fn try_to_record(folder: Path, attribute_count: Size, made: Search) -> Text? {
   none
 }
 
-fn remove(folder: Path, terms: [Text]) {
-  claim before Store.remove(opened, query) { was_asked(query, opened.catalog, terms) }
+fn remove(folder: Path, terms: [Text], spans: [Text]) {
+  claim before Store.remove(opened, query) { was_asked(query, opened.catalog, terms, spans) }
 
   opened = Store.open(folder, :writing)
-  query = Query.parse(opened.catalog.columns, as_typed(terms))
+  query = Query.parse(opened.catalog.columns, as_typed(terms), as_typed(spans))
   print_line("removed {report.records(opened.remove(query))}")
 }
 
@@ -201,10 +211,13 @@ fn status(folder: Path) {
   for line in lines { print_line(line) }
 }
 
-// Whether a query was parsed from these terms, for this store's columns.
-spec fn was_asked(query: Query, catalog: Catalog, terms: [Text]) -> Bool {
-  any Query.parse(columns, typed) returned parsed {
-    parsed == query and columns == catalog.columns and as_typed(terms) returned typed
+// Whether a query was parsed from these terms and spans, for this store's columns.
+spec fn was_asked(query: Query, catalog: Catalog, terms: [Text], spans: [Text]) -> Bool {
+  any Query.parse(columns, typed_terms, typed_spans) returned parsed {
+    parsed == query
+      and columns == catalog.columns
+      and as_typed(terms) returned typed_terms
+      and as_typed(spans) returned typed_spans
   }
 }
 

@@ -588,3 +588,99 @@ test "a search with several values is one search, which reads each bucket once" 
       """)
   })
 }
+
+const decades = """
+  photographer,country,year,title
+  Abbott,USA,1932,Night view
+  Abbott,USA,1935,Newsstand
+  Chambi,Peru,1925,The giant
+  Chambi,Peru,1931,Organist
+  Fan Ho,China,1954,Approaching shadow
+  Iturbide,Mexico,1979,Iguanas
+  Keita,Mali,1956,Two women
+  Keita,Mali,1959,Odalisque
+  Keita,Mali,1950..1959,Studio proofs
+  Keita,Mali,01955,Man with a flower
+  Sidibe,Mali,1963,Christmas Eve
+  Sidibe,Mali,c. 1955,Dancers
+  Parks,USA,1956,Store front
+  Parks,USA,1955,Boy with a June bug
+  Fosso,Cameroon,2008,African spirits
+
+  """
+
+test "spans and choices are searched, tuned for and removed" with scenarios {
+  scenarios.run(main, autostart: false, () => {
+    _ = output_of("create p photographer=2 country=2 year=2 --field title")
+    expect output_of("add p", decades) == "added 15 records\n"
+    expect run_command("search p --span year=1930..1959") == CommandResult {
+      stdout: """
+        photographer,country,year,title
+        Abbott,USA,1932,Night view
+        Abbott,USA,1935,Newsstand
+        Chambi,Peru,1931,Organist
+        Fan Ho,China,1954,Approaching shadow
+        Keita,Mali,1956,Two women
+        Keita,Mali,1959,Odalisque
+        Parks,USA,1955,Boy with a June bug
+        Parks,USA,1956,Store front
+
+        """,
+      stderr: "found 8 records, reading 64 of 64 buckets\n",
+    }
+
+    expect output_of("tune p") == """
+      no move would lower the reads
+      15 records in 64 buckets
+      bits: photographer=2 country=2 year=2
+      1 search by year, with several values: 64.00 buckets on average
+      expected reads: 64.00 buckets a search
+
+      """
+
+    terms = "country=Mali year=1956 --span year=1955..1956 country=USA year=1950..1959 country=Mali"
+    expect run_command("search p {terms}") == CommandResult {
+      stdout: """
+        photographer,country,year,title
+        Keita,Mali,1950..1959,Studio proofs
+        Keita,Mali,1956,Two women
+        Parks,USA,1955,Boy with a June bug
+        Parks,USA,1956,Store front
+
+        """,
+      stderr: "found 4 records, reading 16 of 64 buckets\n",
+    }
+
+    expect output_of("tune p") == """
+      photographer gives a bit to country: expected reads fall from 40.00 to 36.00
+      no move would lower the reads
+      15 records in 64 buckets
+      bits: photographer=1 country=3 year=2
+      1 search by country and year, with several values: 8.00 buckets on average
+      1 search by year, with several values: 64.00 buckets on average
+      expected reads: 36.00 buckets a search
+
+      """
+
+    expect output_of("remove p --span year=1925..1932 --span year=2000..2027")
+      == "removed 4 records\n"
+    expect run_command("remove p --span year=1501..2000 year=2008")
+      == refusal("year is given more than 500 different values")
+  })
+}
+
+test "after a bad span, a wrong column or too many values, nothing is removed or recorded"
+    with scenarios {
+  with_store(() => {
+    before = read_file_bytes("s/pages")
+    for command in ["search", "remove"] {
+      for span in ["year=1960..1950", "year", "yeer=1950..1960", "year=0..999999999"] {
+        outcome = run_command("{command} s country=Mali --span {span} year=1956")
+        expect outcome.exit_code == 2 and outcome.stdout == ""
+        expect outcome.stderr.contains(span[..4])
+      }
+    }
+
+    expect read_file_bytes("s/pages") == before and read_file_bytes("s/tally") is none
+  })
+}
