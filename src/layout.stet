@@ -144,18 +144,21 @@ fn crossed(starts: [u32], endings: [u32]) -> List<u32> {
   endings.flat_map(ending => starts.map(start => start | ending))
 }
 
-// The different ways in which these hashes set the bits of a mask.
+// The different ways in which these hashes set the bits of a mask. Each group of `tune` runs this
+// twice for each recorded search, and for a few dozen hashes a list is quicker than a Set or a
+// sort.
 fn patterns(hashes: [u32], mask: u32) -> List<u32> {
-  var found = Set<u32>()
-  for hash in hashes { found.add(hash & mask) }
-  found.into_list()
+  var found = List<u32>()
+  found.reserve(hashes.size)
+  for hash in hashes { found.push_unique(hash & mask) }
+  found
 }
 
 // In how many ways a search's hashes can set the bits that it knows.
 pub fn Layout.combinations(self, known: Known) -> Int {
   var count = 1
   for attribute, hashes in known {
-    if not hashes.is_empty() { count *= patterns(hashes, @mask_of(attribute)).size }
+    if hashes.size > 1 { count *= patterns(hashes, @mask_of(attribute)).size }
   }
 
   count
