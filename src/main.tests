@@ -255,6 +255,7 @@ table Concurrent | arguments: Str {
   add            | "add s more.csv"
   remove         | "remove s photographer=Keita"
   search         | "search s country=Mali"
+  span           | "search s --span year=1955..1959"
 }
 
 test "two commands at once act as if one ran after the other" (
@@ -682,5 +683,30 @@ test "after a bad span, a wrong column or too many values, nothing is removed or
     }
 
     expect read_file_bytes("s/pages") == before and read_file_bytes("s/tally") is none
+  })
+}
+
+test "spans that gain nothing from a bit turn its reshuffle back" with scenarios {
+  with_stopped_reshuffle(() => {
+    scenarios.remove_file("p/tally")
+    before = run_command("search p --span year=1920..1969")
+    expect before.stderr == "found 9 records, reading 16 of 16 buckets\n"
+    expect output_of("tune p") == keeps_its_bit + """
+      no move would lower the reads
+      10 records in 16 buckets
+      bits: orientation=2 year=2
+      1 search by year, with several values: 16.00 buckets on average
+      expected reads: 16.00 buckets a search
+
+      """
+    expect run_command("search p --span year=1920..1969") == before
+  })
+}
+
+test "whatever fails, a remove by spans takes every match or none, even halfway" with scenarios {
+  with_stopped_reshuffle(() => {
+    check_all_or_nothing("remove p --span year=1931..1932 --span year=1955..1956", reads: [
+      "search p", "check p",
+    ])
   })
 }

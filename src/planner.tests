@@ -141,3 +141,49 @@ test "the handover is the best there is" (shares: [Share; 3], searches: Searches
   expect (chosen is none) == (fewest == model_reads(start, searches))
   if chosen is some(handover) { expect tally.reads(handover.target) == fewest }
 }
+
+type FewHashes = List<u32> where it.size <= 4
+type Knowns = List<[FewHashes; 3]> where it.size <= 6
+
+// The buckets that some combination of each search's hashes leads to, found by trying every bucket.
+fn counted_reads(owners: [Attribute], searches: Knowns) -> Int {
+  searches.sum(known => {
+    List.filled_by(1 << owners.size, bucket => u32(bucket)).count(bucket => {
+      owners.all(
+        owner => known[owner].is_empty() or known[owner].any(hash => {
+          every slot in 0..owners.size {
+            owners[slot] != owner or (hash >> slot) % 2 == (bucket >> slot) % 2
+          }
+        })
+      )
+    })
+  })
+}
+
+test "with several values too, the handover is the first of the best" (
+  shares: [Share; 3],
+  searches: Knowns,
+) {
+  layout = layout_of(shares.map(share => Int(share)))
+  var best = copy layout.owners
+  for slot, donor in layout.owners {
+    for taker in 0..3 {
+      var owners = copy layout.owners
+      owners[slot] = taker
+      if owners.has(donor) and counted_reads(owners, searches) < counted_reads(best, searches) {
+        best = owners
+      }
+    }
+  }
+
+  attributes: List<Attribute> = [0, 1, 2]
+  tally = Tally {
+    searches: searches.map(known => Search {
+      named: attributes.filter(each => not known[each].is_empty()),
+      known: known.map(hashes => copy hashes[..]),
+    }),
+  }
+
+  chosen = best_handover(layout, tally, census_of(layout, [1000, 1000, 1000]))?.target else layout
+  expect chosen.owners == best and tally.reads(chosen) == counted_reads(best, searches)
+}

@@ -4,6 +4,7 @@ undoes that, while other runs search it. Every answer is compared with a plain f
 records."""
 import os
 import random
+import shutil
 import subprocess
 import time
 
@@ -11,7 +12,7 @@ PROGRAM = os.environ["PROGRAM"]
 COLUMNS = ["photographer", "country", "orientation", "year", "title"]
 RECORD_COUNT = 100_000
 
-rng = random.Random(1)
+rng, span_rng = random.Random(1), random.Random(2)
 records = [
     [
         f"Person {rng.randrange(2000)}",
@@ -43,6 +44,17 @@ def check_search(*columns):
     assert run("search", "s", *terms) == csv_of(sorted(matches)), terms
 
 
+def check_span():
+    """Searches for three countries in twenty years, and leaves the tally as it was."""
+    countries = {record[1] for record in span_rng.sample(records, 3)}
+    low = span_rng.randrange(1870, 2020)
+    matches = [each for each in records if each[1] in countries and low <= int(each[3]) < low + 20]
+    terms = [f"country={country}" for country in countries] + ["--span", f"year={low}..{low + 19}"]
+    shutil.copy("s/tally", "tally")
+    assert run("search", "s", *terms) == csv_of(sorted(matches)), terms
+    shutil.copy("tally", "s/tally")
+
+
 def kill_a_tune():
     """Returns the status that it leaves."""
     tune = subprocess.Popen([PROGRAM, "tune", "s", "--pairs", "1"], stdout=subprocess.DEVNULL)
@@ -57,6 +69,7 @@ def kill_a_tune():
     assert run("check", "s").startswith(f"sound: {RECORD_COUNT:,} records")
     status = run("status", "s")
     check_search(3)
+    check_span()
     return status
 
 

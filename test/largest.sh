@@ -30,3 +30,8 @@ grep -qx 'found 8,000 records, reading 128 of 16384 buckets' err
 
 "$PROGRAM" remove s year=1956 | grep -qx 'removed 8,000 records'
 "$PROGRAM" check s | grep -q '^sound: 992,000 records'
+
+"$PROGRAM" search s --span year=1501..2000 > /dev/null 2> err
+grep -q '^found 800,000 records' err
+"$PROGRAM" remove s --span year=1501..2000 | grep -qx 'removed 800,000 records'
+"$PROGRAM" check s | grep -q '^sound: 192,000 records'
