@@ -1,7 +1,7 @@
 // What a store knows about itself, and so which bucket each record belongs in.
 import bytes { Bytes }
 import xxh
-import ./layout { Attribute, Bucket, Known, Layout, max_bits }
+import ./layout { Bucket, Known, Layout, max_bits }
 import ./placement { Placement, home_is_read }
 import ./problem { Refused }
 import ./query { Query }
@@ -62,21 +62,6 @@ pub fn Catalog.buckets_for(self, query: Query) -> List<Bucket> {
   }
 
   @placement.buckets(@known_to(query))
-}
-
-// The attributes that a search names.
-pub fn Catalog.named_by(self, query: Query) -> List<Attribute> {
-  require query.values.size == @columns.size
-  claim every attribute in 0..@attribute_count() {
-    result.has(attribute) == not query.values[attribute].is_empty()
-  }
-
-  var named = List<Attribute>()
-  for attribute in 0..@attribute_count() {
-    if not query.values[attribute].is_empty() { named.push(attribute) }
-  }
-
-  named
 }
 
 // No record that matches a search belongs in a bucket that the search leaves out.

@@ -97,15 +97,17 @@ fn extended(start: Bucket, slot: Slot, is_set: Bool) -> Bucket {
   if is_set { start | (u32(1) << slot) } else { start }
 }
 
-// Whether, for each attribute that a search names, one of its hashes has all that attribute's bits
-// of a bucket's address.
+// Whether two words agree in all the bits that an attribute owns.
+pub spec fn Layout.same_bits(self, attribute: Int, a: u32, b: u32) -> Bool {
+  every slot, owner in @owners {
+    if owner == attribute { bit_at(a, slot) == bit_at(b, slot) }
+  }
+}
+
+// Whether a bucket's address agrees with some one hash of each attribute that a search names.
 pub spec fn Layout.fits(self, known: Known, bucket: Bucket) -> Bool {
   every attribute, hashes in known {
-    hashes.is_empty() or any hash in hashes {
-      every slot, owner in @owners {
-        if owner == attribute { bit_at(bucket, slot) == bit_at(hash, slot) }
-      }
-    }
+    hashes.is_empty() or any hash in hashes { @same_bits(attribute, bucket, hash) }
   }
 }
 
@@ -122,46 +124,185 @@ pub fn Layout.buckets(self, known: Known) -> List<Bucket> {
     every j in 0..i { result[j] < result[i] }
   }
 
-  claim result.size == (1 << @owners.count(owner => known[owner].is_empty())) * @combinations(known)
+  claim result.size
+    == (1 << @owners.count(owner => known[owner].is_empty())) * @ways(known, known.size)
 
-  var buckets: List<Bucket> = [0]
-  for slot, owner in @owners {
-    if known[owner].is_empty() { buckets = crossed(buckets, [0, u32(1) << slot]) }
-  }
-
+  var buckets = @starts(known)
+  spec unknown_ways = buckets.size
   for attribute, hashes in known {
+    invariant buckets.all_distinct(bucket => bucket)
+    invariant every bucket: Bucket {
+      buckets.has(bucket) == @fits_so_far(known, bucket, attribute)
+    }
+
+    invariant buckets.size == unknown_ways * @ways(known, attribute)
+
     if not hashes.is_empty() {
-      buckets = crossed(buckets, patterns(hashes, @mask_of(attribute)))
+      proof one_more_attribute(self, known, attribute)
+      buckets = spread(buckets, hashes, @mask_of(attribute))
     }
   }
 
+  spec unsorted = buckets
   buckets.sort()
+  proof permutation_distinct(unsorted, buckets, bucket => bucket)
   buckets
 }
 
-// Each way of adding one of the endings' bits to one of the starts.
-fn crossed(starts: [u32], endings: [u32]) -> List<u32> {
-  endings.flat_map(ending => starts.map(start => start | ending))
+// Whether an address fits the first `done` attributes, and has no bit set for a later one that's
+// named.
+spec fn Layout.fits_so_far(self, known: Known, bucket: Bucket, done: Int) -> Bool {
+  bucket < @bucket_count() and every attribute, hashes in known {
+    hashes.is_empty()
+      or if attribute < done {
+        any hash in hashes { @same_bits(attribute, bucket, hash) }
+      } else {
+        @same_bits(attribute, bucket, 0)
+      }
+  }
+}
+
+// Each way of setting the bits that a search doesn't know.
+fn Layout.starts(self, known: Known) -> List<Bucket> {
+  require known.size == @attribute_count
+  claim result.all_distinct(bucket => bucket)
+  claim every bucket: Bucket { result.has(bucket) == @fits_so_far(known, bucket, 0) }
+  claim result.size == 1 << @owners.count(owner => known[owner].is_empty())
+
+  var buckets: List<Bucket> = [0]
+  for slot, owner in @owners {
+    invariant every bucket in buckets { bucket < u32(1) << slot and @is_start(known, bucket, slot) }
+    invariant every bucket in 0..u32(1) << slot {
+      if @is_start(known, bucket, slot) { buckets.has(bucket) }
+    }
+
+    invariant every i in 0..buckets.size {
+      every j in 0..i { buckets[j] < buckets[i] }
+    }
+
+    invariant buckets.size == 1 << @owners[..slot].count(each => known[each].is_empty())
+
+    spec shorter = buckets
+    if known[owner].is_empty() {
+      buckets = buckets + buckets.map(start => extended(start, slot, true))
+    }
+
+    // A start for one more slot is the extension of an earlier one.
+    prove every bucket in 0..u32(1) << (slot + 1) {
+      if @is_start(known, bucket, slot + 1) { buckets.has(bucket) }
+    } by {
+      spec start = if bucket < u32(1) << slot { bucket } else { bucket - (u32(1) << slot) }
+      prove bucket == extended(start, slot, bucket != start)
+      prove @is_start(known, start, slot)
+      prove shorter.has(start)
+    }
+  }
+
+  buckets
+}
+
+// Whether none of the lowest `slots` bits is set for an attribute that's named.
+spec fn Layout.is_start(self, known: Known, bucket: Bucket, slots: Int) -> Bool {
+  every slot, owner in @owners {
+    if slot < slots and known.get(owner) is some(hashes) and not hashes.is_empty() {
+      not bit_at(bucket, slot)
+    }
+  }
+}
+
+// Sets the bits of a mask in each of the starts, in each way that the hashes do.
+fn spread(starts: [u32], hashes: [u32], mask: u32) -> List<u32> {
+  proved require starts.all_distinct(start => start), every start in starts { start & mask == 0 }
+  claim result.all_distinct(bucket => bucket)
+  claim every bucket: u32 {
+    result.has(bucket)
+      == (starts.has(bucket & ~mask) and any hash in hashes { hash & mask == bucket & mask })
+  }
+
+  claim result.size == starts.size * pattern_count(hashes, mask)
+
+  var buckets = List<u32>()
+  endings = patterns(hashes, mask)
+  for at, ending in endings {
+    invariant buckets.all_distinct(bucket => bucket)
+    invariant every bucket: u32 {
+      buckets.has(bucket) == (starts.has(bucket & ~mask) and endings[..at].has(bucket & mask))
+    }
+
+    invariant buckets.size == starts.size * at
+
+    more = starts.map(start => start | ending)
+    prove ending & ~mask == 0
+    prove every i in 0..more.size { more[i] & ~mask == starts[i] and more[i] & mask == ending }
+    prove every bucket: u32 {
+      more.has(bucket) == (starts.has(bucket & ~mask) and bucket & mask == ending)
+    } by {
+      prove bucket == (bucket & ~mask) | (bucket & mask)
+    }
+
+    buckets.append(more)
+  }
+
+  buckets
 }
 
 // The different ways in which these hashes set the bits of a mask. Each group of `tune` runs this
 // twice for each recorded search, and for a few dozen hashes a list is quicker than a Set or a
 // sort.
 fn patterns(hashes: [u32], mask: u32) -> List<u32> {
+  claim result.all_distinct(pattern => pattern)
+  claim every pattern: u32 {
+    result.has(pattern) == any hash in hashes { hash & mask == pattern }
+  }
+
+  claim result.size == pattern_count(hashes, mask)
+
   var found = List<u32>()
   found.reserve(hashes.size)
-  for hash in hashes { found.push_unique(hash & mask) }
+  for at, hash in hashes {
+    invariant found.all_distinct(pattern => pattern)
+    invariant every pattern: u32 {
+      found.has(pattern) == any done in hashes[..at] { done & mask == pattern }
+    }
+
+    invariant found.size == pattern_count(hashes[..at], mask)
+
+    found.push_unique(hash & mask)
+  }
+
   found
+}
+
+pub spec fn pattern_count(hashes: [u32], mask: u32) -> Int {
+  claim if hashes.size == 1 { result == 1 }
+
+  last = hashes.last() else return 0
+  rest = hashes[..hashes.size - 1]
+  pattern_count(rest, mask) + Int(not any hash in rest { hash & mask == last & mask })
 }
 
 // In how many ways a search's hashes can set the bits that it knows.
 pub fn Layout.combinations(self, known: Known) -> Int {
+  claim result == @ways(known, known.size)
+
   var count = 1
   for attribute, hashes in known {
+    invariant count == @ways(known, attribute)
+
     if hashes.size > 1 { count *= patterns(hashes, @mask_of(attribute)).size }
   }
 
   count
+}
+
+// The same, for the first `done` attributes.
+pub spec fn Layout.ways(self, known: Known, done: Int) -> Int {
+  decreases max(done, 0)
+
+  attribute = Attribute.of(done - 1) else return 1
+  hashes = known.get(attribute) else return 1
+  @ways(known, attribute)
+    * if hashes.is_empty() { 1 } else { pattern_count(hashes, @mask_of(attribute)) }
 }
 
 // How many buckets a search reads if it gives one value to each of these attributes.
@@ -180,4 +321,65 @@ pub spec fn agrees(known: Known, hashes: [u32]) -> Bool {
 pub proof fn address_is_read(layout: Layout, known: Known, hashes: [u32]) {
   require hashes.size == layout.attribute_count, agrees(known, hashes)
   claim layout.buckets(known).has(layout.address(hashes))
+}
+
+pub proof fn one_value_each_is_one_way(layout: Layout, known: Known, done: Int) {
+  require every hashes in known { hashes.size <= 1 }
+  claim layout.ways(known, done) == 1
+}
+
+// An address that fits one more attribute is one that fitted before, with one hash's bits added.
+proof fn one_more_attribute(layout: Layout, known: Known, attribute: Attribute) {
+  require attribute < known.size, not known[attribute].is_empty()
+
+  spec mask = layout.mask_of(attribute)
+  claim every bucket: Bucket {
+    if layout.fits_so_far(known, bucket, attribute) { bucket & mask == 0 }
+  } by {
+    mask_picks_the_bits(layout, attribute, bucket, 0)
+  }
+
+  claim every bucket: Bucket {
+    layout.fits_so_far(known, bucket, attribute + 1)
+      == (layout.fits_so_far(known, bucket & ~mask, attribute)
+        and any hash in known[attribute] { hash & mask == bucket & mask })
+  } by {
+    prove every hash: u32 {
+      layout.same_bits(attribute, bucket, hash) == (hash & mask == bucket & mask)
+    } by {
+      mask_picks_the_bits(layout, attribute, bucket, hash)
+    }
+
+    clearing_a_mask(bucket, mask, layout.owners.size)
+    prove layout.same_bits(attribute, bucket & ~mask, 0)
+    prove every other in 0..known.size {
+      every hash: u32 {
+        if other != attribute {
+          layout.same_bits(other, bucket, hash) == layout.same_bits(other, bucket & ~mask, hash)
+        }
+      }
+    }
+  }
+}
+
+proof fn mask_picks_the_bits(layout: Layout, attribute: Attribute, a: u32, b: u32) {
+  spec mask = layout.mask_of(attribute)
+  claim layout.same_bits(attribute, a, b) == (a & mask == b & mask)
+
+  masking(a, b, mask, layout.owners.size)
+}
+
+proof fn masking(a: u32, b: u32, mask: u32, size: Size) {
+  require size <= max_bits, mask < u32(1) << size
+  claim (a & mask == b & mask) == every slot in 0..max_bits {
+    if slot < size and bit_at(mask, slot) { bit_at(a, slot) == bit_at(b, slot) }
+  } by bits
+}
+
+proof fn clearing_a_mask(word: u32, mask: u32, size: Size) {
+  require size <= max_bits, mask < u32(1) << size
+  claim (word & ~mask < u32(1) << size) == (word < u32(1) << size) by bits
+  claim every slot in 0..max_bits {
+    bit_at(word & ~mask, slot) == (bit_at(word, slot) and not bit_at(mask, slot))
+  } by bits
 }

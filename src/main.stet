@@ -151,7 +151,7 @@ fn search(folder: Path, terms: [Text], spans: [Text]) {
   claim tally.save_search.calls.size <= 1
   claim if succeeds { tally.save_search called }
   claim before tally.save_search(_, _, made) {
-    any Store.search(opened, query) returned _ { made == Search.of(opened.catalog, query) }
+    any Store.search(opened, query) returned _ { made == Search.of(opened.catalog.known_to(query)) }
   }
 
   opened = Store.open(folder, :reading)
@@ -160,7 +160,7 @@ fn search(folder: Path, terms: [Text], spans: [Text]) {
   var found = opened.search(query)
 
   // It's recorded within its turn, so the tally can't change while a writer acts on it.
-  why_not = try_to_record(folder, catalog.attribute_count(), Search.of(catalog, query))
+  why_not = try_to_record(folder, catalog.attribute_count(), Search.of(catalog.known_to(query)))
   _ = take opened  // A slow reader of the output mustn't keep writers waiting.
   if why_not is some(why) {
     io.print_error("attrhash: this search wasn't recorded: {why}")

@@ -14,44 +14,59 @@ pub fn Query.parse(columns: [Text], terms: [Text], spans: [Text] = []) -> Query 
   claim if succeeds { result.values.size == columns.size }
 
   // It asks for what each term and each span says, and for nothing else.
+  claim if succeeds { result.asks_for(columns, terms, spans) }
   claim if succeeds {
-    every term in terms { result.has_term(term, columns) }
-  }
-
-  claim if succeeds {
-    every span in spans { result.has_span(span, columns) }
-  }
-
-  claim if succeeds {
-    every column, values in result.values {
-      values.size <= 500 and are_given(values, columns[column], terms, spans)
-    }
+    are_fair(columns, terms, spans) and every values in result.values { values.size <= 500 }
   }
 
   // It only refuses a term or a span that names no column, a bad span, or too many values.
   claim if fails {
-    (any term in terms { not names_a_column(term, columns) })
-      or (any span in spans { not is_fair(span, columns) })
-      or any name in columns {
-        any values: Set<Text> { values.size > 500 and are_given(values, name, terms, spans) }
-      }
+    not are_fair(columns, terms, spans) or any name in columns {
+      any values: Set<Text> { are_too_many(values, name, terms, spans) }
+    }
   }
 
   var query = Query { values: List.filled(columns.size, Set<Text>()) }
-  for term in terms {
-    (column, value) = split(term, columns, "NAME=VALUE")
-    allow(edit query.values[column], value, columns[column])
-  }
+  for at, term in terms {
+    invariant query.asks_for(columns, terms[..at], []) and are_fair(columns, terms[..at], [])
+    invariant every values in query.values { values.size <= 500 }
 
-  for span in spans {
-    (column, range) = split(span, columns, "NAME=LOW..HIGH")
-    (low, high) = parse_range(range) else fail Refused {
-      why: "\"{span}\" isn't a span. LOW and HIGH have 1 to {max_span_digits} digits, with no sign "
-        + "or leading zero, and LOW is at most HIGH",
+    (column, value) = split(term, columns, "NAME=VALUE")
+    query.values[column].add(value)
+    prove query.asks_for(columns, terms[..at + 1], [])
+    prove if query.values[column].size > 500 {
+      are_too_many(query.values[column], columns[column], terms, spans)
     }
 
-    for number in low..=high {
-      allow(edit query.values[column], "{number}", columns[column])
+    limit(query.values[column], columns[column])
+  }
+
+  for at, span in spans {
+    invariant query.asks_for(columns, terms, spans[..at]) and are_fair(columns, terms, spans[..at])
+    invariant every values in query.values { values.size <= 500 }
+
+    (column, low, high) = parse_span(span, columns)
+    spec before = query
+    add_numbers(edit query.values[column], low, high)
+    prove every value in query.values[column] {
+      is_given(value, columns[column], terms, spans)
+    } by {
+      prove before.values[column].has(value) or covers(span, columns[column], value)
+    }
+
+    prove if query.values[column].size > 500 {
+      are_too_many(query.values[column], columns[column], terms, spans)
+    }
+
+    limit(query.values[column], columns[column])
+    prove every value: Text {
+      query.values[column].has(value)
+        == (before.values[column].has(value) or covers(span, columns[column], value))
+    }
+
+    prove every name: Text, value: Text {
+      is_given(value, name, terms, spans[..at + 1])
+        == (is_given(value, name, terms, spans[..at]) or covers(span, name, value))
     }
   }
 
@@ -61,8 +76,11 @@ pub fn Query.parse(columns: [Text], terms: [Text], spans: [Text] = []) -> Query 
 // Returns the position of the column that a term names, and what follows its first =.
 fn split(term: Text, columns: [Text], form: Str) -> (Size, Text) {
   claim succeeds == names_a_column(term, columns)
+  claim if succeeds { result.0 < columns.size and is_first(columns, result.0) }
   claim if succeeds {
-    result.0 < columns.size and says(term, columns[result.0], result.1)
+    every name: Text, value: Text {
+      says(term, name, value) == (name == columns[result.0] and value == result.1)
+    }
   }
 
   (name, some(rest)) = term.cut('=') else fail Refused { why: "\"{term}\" isn't {form}" }
@@ -70,6 +88,27 @@ fn split(term: Text, columns: [Text], form: Str) -> (Size, Text) {
     else fail Refused { why: "there's no column \"{name}\". The store has {columns.join(", ")}" }
 
   (column, rest)
+}
+
+// Returns the position of the column that a span names, and its lowest and highest numbers.
+fn parse_span(span: Text, columns: [Text]) -> (Size, Int, Int) {
+  claim succeeds == is_fair(span, columns)
+  claim if succeeds { result.0 < columns.size and is_first(columns, result.0) }
+  claim if succeeds {
+    every name: Text, value: Text {
+      covers(span, name, value)
+        == (name == columns[result.0] and is_between(value, result.1, result.2))
+    }
+  }
+
+  (column, range) = split(span, columns, "NAME=LOW..HIGH")
+  (low, high) = parse_range(range) else fail Refused {
+    why: "\"{span}\" isn't a span. LOW and HIGH have 1 to {max_span_digits} digits, with no sign "
+      + "or leading zero, and LOW is at most HIGH",
+  }
+
+  prove says(span, columns[column], range) and is_range(range, low, high)
+  (column, low, high)
 }
 
 fn parse_range(text: Str) -> (Int, Int)? {
@@ -89,8 +128,24 @@ fn parse_bound(digits: Str) -> Int? {
   if digits.size <= max_span_digits and digits == "{number}" { number } else { none }
 }
 
-fn allow(edit values: Set<Text>, value: Text, name: Str) {
-  values.add(value)
+// Stops early once there are too many values, since a span can have a billion.
+fn add_numbers(edit values: Set<Text>, low: Int, high: Int) {
+  claim every value in values { (old values).has(value) or is_between(value, low, high) }
+  claim values.size > 500 or every value: Text {
+    values.has(value) == ((old values).has(value) or is_between(value, low, high))
+  }
+
+  for number in low..high + 1 {
+    invariant every value: Text {
+      values.has(value) == ((old values).has(value) or is_between(value, low, number - 1))
+    }
+
+    if values.size > max_values { return }
+    values.add("{number}")
+  }
+}
+
+fn limit(values: Set<Text>, name: Str) {
   if values.size > max_values {
     fail Refused { why: "{name} is given more than {max_values} different values" }
   }
@@ -110,41 +165,47 @@ spec fn is_range(text: Str, low: Int, high: Int) -> Bool {
   0 <= low <= high <= 999_999_999 and text.bytes == decimal(low) + ['.', '.'] + decimal(high)
 }
 
-spec fn spans_from(span: Text, name: Text, low: Int, high: Int) -> Bool {
-  any range: Text { says(span, name, range) and is_range(range, low, high) }
+spec fn is_between(value: Text, low: Int, high: Int) -> Bool {
+  any number in low..=high { value.bytes == signed_decimal(number) }
+}
+
+// Whether a span gives this value to the column of this name.
+spec fn covers(span: Text, name: Text, value: Text) -> Bool {
+  any range: Text, low: Int, high: Int {
+    says(span, name, range) and is_range(range, low, high) and is_between(value, low, high)
+  }
 }
 
 spec fn is_fair(span: Text, columns: [Text]) -> Bool {
-  any name in columns {
-    any low: Int, high: Int { spans_from(span, name, low, high) }
+  names_a_column(span, columns) and any name: Text, range: Text, low: Int, high: Int {
+    says(span, name, range) and is_range(range, low, high)
   }
 }
 
-spec fn Query.has_term(self, term: Text, columns: [Text]) -> Bool {
-  any column, name in columns {
-    @values.get(column) is some(values) and any value in values { says(term, name, value) }
-  }
+spec fn are_fair(columns: [Text], terms: [Text], spans: [Text]) -> Bool {
+  (every term in terms { names_a_column(term, columns) })
+    and every span in spans { is_fair(span, columns) }
 }
 
-spec fn Query.has_span(self, span: Text, columns: [Text]) -> Bool {
-  any column, name in columns {
-    @values.get(column) is some(values) and any low: Int, high: Int {
-      spans_from(span, name, low, high) and every number in low..=high {
-        any value in values { value.bytes == decimal(number) }
-      }
-    }
-  }
+spec fn is_given(value: Text, name: Text, terms: [Text], spans: [Text]) -> Bool {
+  (any term in terms { says(term, name, value) }) or any span in spans { covers(span, name, value) }
 }
 
-// Whether some term or span gives each of these values to the column of this name.
-spec fn are_given(values: Set<Text>, name: Text, terms: [Text], spans: [Text]) -> Bool {
-  every value in values {
-    (any term in terms { says(term, name, value) }) or any span in spans {
-      any low: Int, high: Int, number: Int {
-        spans_from(span, name, low, high)
-          and low <= number <= high
-          and value.bytes == decimal(number)
-      }
+spec fn are_too_many(values: Set<Text>, name: Text, terms: [Text], spans: [Text]) -> Bool {
+  values.size > 500 and every value in values { is_given(value, name, terms, spans) }
+}
+
+// Whether no earlier column has this one's name, as in any store.
+spec fn is_first(columns: [Text], column: Int) -> Bool {
+  0 <= column < columns.size and every earlier in 0..column { columns[earlier] != columns[column] }
+}
+
+// Whether each column has just the values that are given for its name.
+spec fn Query.asks_for(self, columns: [Text], terms: [Text], spans: [Text]) -> Bool {
+  @values.size == columns.size and every column, values in @values {
+    every value: Text {
+      values.has(value)
+        == (is_first(columns, column) and is_given(value, columns[column], terms, spans))
     }
   }
 }

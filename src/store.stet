@@ -68,7 +68,9 @@ pub fn Store.open(folder: Path, access: Access) -> Store {
 pub fn Store.search(self, query: Query) -> Found {
   require query.values.size == @catalog.columns.size
 
-  // It reads the buckets that fit and no others, and keeps exactly the records that match.
+  // It reads the buckets that fit and no others, each once, and keeps exactly the records that
+  // match.
+  claim before Store.read_bucket(_, bucket) { not Store.read_bucket(_, bucket) called }
   claim before Store.read_bucket(_, bucket) { @catalog.buckets_for(query).has(bucket) }
   claim if succeeds {
     every bucket in @catalog.buckets_for(query) { Store.read_bucket(_, bucket) returned _ }
@@ -239,6 +241,11 @@ proof fn dedup_leaves_one_of_each(sorted: [Record]) {
 // Removes the matching records, and returns how many there were.
 pub fn Store.remove(take self, query: Query) -> Size {
   require query.values.size == @catalog.columns.size
+
+  // It reads no bucket twice, and none that doesn't fit.
+  claim before Store.read_bucket(_, bucket) {
+    (old @catalog).buckets_for(query).has(bucket) and not Store.read_bucket(_, bucket) called
+  }
 
   // It takes the matches and nothing else, and leaves every other record in its own bucket.
   claim before Store.commit(after) {

@@ -5,7 +5,7 @@ import bytes { Bytes }
 import crc
 import io
 import ./catalog { Catalog }
-import ./layout { Attribute, Known, Layout }
+import ./layout { Attribute, Known, Layout, one_value_each_is_one_way }
 import ./placement { Placement }
 import ./problem { Damaged }
 import ./query { Query }
@@ -26,11 +26,19 @@ pub Search is Bytes {
   fn upgrade(take named: Named) -> Search { Search { named } }
 }
 
-pub fn Search.of(catalog: Catalog, query: Query) -> Search {
-  require query.values.size == catalog.columns.size
+pub fn Search.of(take known: Known) -> Search {
+  claim every attribute, hashes in old known {
+    result.named.has(attribute) == not hashes.is_empty()
+  }
 
-  known = catalog.known_to(query)
-  named = catalog.named_by(query)
+  claim result.has_several_values() == (old known).any(hashes => hashes.size > 1)
+  claim if result.has_several_values() { identical(result.known, old known) }
+
+  var named = List<Attribute>()
+  for attribute, hashes in known {
+    if not hashes.is_empty() { named.push(attribute) }
+  }
+
   if known.any(hashes => hashes.size > 1) { Search { named, known } } else { Search { named } }
 }
 
@@ -81,7 +89,18 @@ pub spec fn Tally.weighted_reads(self, placement: Placement) -> Int {
 // Between reshuffles, the tally charges a search with just as many reads as it really makes.
 proof fn reads_are_counted_truly(catalog: Catalog, query: Query) {
   require query.values.size == catalog.columns.size, catalog.placement.reshuffle is none
-  claim catalog.buckets_for(query).size == Search.of(catalog, query).reads(catalog.placement.layout)
+  claim catalog.buckets_for(query).size
+    == Search.of(catalog.known_to(query)).reads(catalog.placement.layout)
+
+  spec known = catalog.known_to(query)
+  spec layout = catalog.placement.layout
+  spec search = Search.of(known)
+  prove every owner in layout.owners { known[owner].is_empty() == not search.named.has(owner) }
+  prove layout.owners.count(owner => known[owner].is_empty())
+    == layout.owners.count(owner => not search.named.has(owner))
+  if known.all(hashes => hashes.size <= 1) { one_value_each_is_one_way(layout, known, known.size) }
+  one_value_each_is_one_way(layout, [], 0)
+  prove layout.ways(search.known, search.known.size) == layout.ways(known, known.size)
 }
 
 // If these are the recorded searches, that's the number of buckets they'd read if they were made
@@ -90,7 +109,7 @@ pub proof fn reads_are_real(tally: Tally, catalog: Catalog, queries: [Query]) {
   require catalog.placement.reshuffle is none, queries.size == tally.searches.size
   require every at, query in queries {
     query.values.size == catalog.columns.size
-      and Search.of(catalog, query) == tally.searches[at]
+      and Search.of(catalog.known_to(query)) == tally.searches[at]
       and catalog.buckets_for(query) returns _
   }
 
