@@ -8,7 +8,7 @@ pub type Attribute = Size                     // A position among the store's at
 pub type Slot = Int where 0 <= it < max_bits  // A position among the address's bits.
 pub type Bucket = u32
 
-// For each attribute, the hash of each value that a search gives it: none, if it isn't named.
+// For each attribute, the hash of each value that a search gives it, if it names it at all.
 pub type Known = List<List<u32>>
 
 pub type Layout { pub readonly attribute_count: Size, pub readonly owners: List<Attribute> }
@@ -130,11 +130,11 @@ pub fn Layout.buckets(self, known: Known) -> List<Bucket> {
   var buckets = @starts(known)
   spec unknown_ways = buckets.size
   for attribute, hashes in known {
-    invariant buckets.all_distinct(bucket => bucket)
     invariant every bucket: Bucket {
       buckets.has(bucket) == @fits_so_far(known, bucket, attribute)
     }
 
+    // Each attribute multiplies the buckets by its patterns, which is what the tally charges.
     invariant buckets.size == unknown_ways * @ways(known, attribute)
 
     if not hashes.is_empty() {
@@ -143,9 +143,7 @@ pub fn Layout.buckets(self, known: Known) -> List<Bucket> {
     }
   }
 
-  spec unsorted = buckets
   buckets.sort()
-  proof permutation_distinct(unsorted, buckets, bucket => bucket)
   buckets
 }
 
@@ -236,8 +234,6 @@ fn spread(starts: [u32], hashes: [u32], mask: u32) -> List<u32> {
     prove every i in 0..more.size { more[i] & ~mask == starts[i] and more[i] & mask == ending }
     prove every bucket: u32 {
       more.has(bucket) == (starts.has(bucket & ~mask) and bucket & mask == ending)
-    } by {
-      prove bucket == (bucket & ~mask) | (bucket & mask)
     }
 
     buckets.append(more)
@@ -247,8 +243,7 @@ fn spread(starts: [u32], hashes: [u32], mask: u32) -> List<u32> {
 }
 
 // The different ways in which these hashes set the bits of a mask. Each group of `tune` runs this
-// twice for each recorded search, and for a few dozen hashes a list is quicker than a Set or a
-// sort.
+// for each recorded search, and for a few dozen hashes a list is quicker than a Set or a sort.
 fn patterns(hashes: [u32], mask: u32) -> List<u32> {
   claim result.all_distinct(pattern => pattern)
   claim every pattern: u32 {
@@ -259,20 +254,11 @@ fn patterns(hashes: [u32], mask: u32) -> List<u32> {
 
   var found = List<u32>()
   found.reserve(hashes.size)
-  for at, hash in hashes {
-    invariant found.all_distinct(pattern => pattern)
-    invariant every pattern: u32 {
-      found.has(pattern) == any done in hashes[..at] { done & mask == pattern }
-    }
-
-    invariant found.size == pattern_count(hashes[..at], mask)
-
-    found.push_unique(hash & mask)
-  }
-
+  for hash in hashes { found.push_unique(hash & mask) }
   found
 }
 
+// How many of the hashes differ, within a mask, from all the earlier ones.
 pub spec fn pattern_count(hashes: [u32], mask: u32) -> Int {
   claim if hashes.size == 1 { result == 1 }
 
@@ -287,15 +273,13 @@ pub fn Layout.combinations(self, known: Known) -> Int {
 
   var count = 1
   for attribute, hashes in known {
-    invariant count == @ways(known, attribute)
-
     if hashes.size > 1 { count *= patterns(hashes, @mask_of(attribute)).size }
   }
 
   count
 }
 
-// The same, for the first `done` attributes.
+// In how many ways the first `done` attributes' hashes can set their bits.
 pub spec fn Layout.ways(self, known: Known, done: Int) -> Int {
   decreases max(done, 0)
 
@@ -344,21 +328,7 @@ proof fn one_more_attribute(layout: Layout, known: Known, attribute: Attribute) 
       == (layout.fits_so_far(known, bucket & ~mask, attribute)
         and any hash in known[attribute] { hash & mask == bucket & mask })
   } by {
-    prove every hash: u32 {
-      layout.same_bits(attribute, bucket, hash) == (hash & mask == bucket & mask)
-    } by {
-      mask_picks_the_bits(layout, attribute, bucket, hash)
-    }
-
     clearing_a_mask(bucket, mask, layout.owners.size)
-    prove layout.same_bits(attribute, bucket & ~mask, 0)
-    prove every other in 0..known.size {
-      every hash: u32 {
-        if other != attribute {
-          layout.same_bits(other, bucket, hash) == layout.same_bits(other, bucket & ~mask, hash)
-        }
-      }
-    }
   }
 }
 

@@ -136,10 +136,6 @@ fn add_numbers(edit values: Set<Text>, low: Int, high: Int) {
   }
 
   for number in low..high + 1 {
-    invariant every value: Text {
-      values.has(value) == ((old values).has(value) or is_between(value, low, number - 1))
-    }
-
     if values.size > max_values { return }
     values.add("{number}")
   }

@@ -95,12 +95,9 @@ proof fn reads_are_counted_truly(catalog: Catalog, query: Query) {
   spec known = catalog.known_to(query)
   spec layout = catalog.placement.layout
   spec search = Search.of(known)
-  prove every owner in layout.owners { known[owner].is_empty() == not search.named.has(owner) }
   prove layout.owners.count(owner => known[owner].is_empty())
     == layout.owners.count(owner => not search.named.has(owner))
   if known.all(hashes => hashes.size <= 1) { one_value_each_is_one_way(layout, known, known.size) }
-  one_value_each_is_one_way(layout, [], 0)
-  prove layout.ways(search.known, search.known.size) == layout.ways(known, known.size)
 }
 
 // If these are the recorded searches, that's the number of buckets they'd read if they were made

@@ -10,7 +10,8 @@ for _ in $(seq 1001); do "$PROGRAM" search s $spans > /dev/null 2> err; done
 echo 'found 497 records, reading 256 of 256 buckets' | diff - err
 
 "$PROGRAM" tune s > tuned
-printf '%s\n' 'no move would lower the reads' '1,000 records in 256 buckets' 'bits: a=3 b=2 c=2 d=1' \
+printf '%s\n' 'no move would lower the reads' '1,000 records in 256 buckets' \
+  'bits: a=3 b=2 c=2 d=1' \
   '1,000 searches by a and b and c and d, with several values: 256.00 buckets on average' \
   'expected reads: 256.00 buckets a search' | diff - tuned
 "$PROGRAM" remove s $spans | grep -qx 'removed 497 records'
