@@ -33,8 +33,8 @@ None.
 - A search prints its records sorted by their columns as text, so the order is the same in any layout.
 - A name can't be empty, have a `=` in it or start with a `-`.
 - `0` has no leading zero, so a span can start or end with it.
-- Bad terms or spans, or too many values, exit with 2 and name the term or column. Nothing is removed
-  or recorded.
+- Bad terms or spans, or too many values, exit with 2 and name the term or column. Nothing is
+  removed or recorded.
 - A search has several values if it gave some attribute, and not just a field, two different ones,
   even if they lead to the same buckets. In `status`, its line follows the one-value line that has
   the same count and attributes.

@@ -23,16 +23,35 @@ Build it with `stet build -o attrhash`, and then:
     bits: photographer=1 country=2 orientation=1 year=3
     1 search by year: 16 buckets each
     expected reads: 16.00 buckets a search
+    $ ./attrhash search pictures country=Mali country=Ghana country=Senegal --span year=1950..1969
+    photographer,country,orientation,year,title
+    Keita,Mali,landscape,1959,Odalisque
+    Keita,Mali,portrait,1956,Two women
+    Sidibe,Mali,square,1962,Look at me
+    Sidibe,Mali,square,1963,Christmas Eve
+    found 4 records, reading 84 of 128 buckets
+    $ ./attrhash status pictures
+    16 records in 128 buckets
+    bits: photographer=1 country=2 orientation=1 year=3
+    1 search by country and year, with several values: 84.00 buckets on average
+    1 search by year: 16 buckets each
+    expected reads: 50.00 buckets a search
 
 | Command | What it does |
 |-|-|
 | `create STORE NAME=BITS... [--field NAME]...` | Makes a store in a new or empty folder. Each attribute needs a bit, and they can share 20. A field is stored and can be searched, but isn't in the address |
 | `add STORE [CSV]` | Adds records from a file or standard input. The first row names the columns |
-| `search STORE [NAME=VALUE]...` | Prints the records that have all those values as CSV, and on standard error how many buckets it read |
-| `remove STORE NAME=VALUE...` | Removes the records that have all those values |
+| `search STORE [NAME=VALUE]... [--span NAME=LOW..HIGH]...` | Prints as CSV the records that have one of the given values in every column that's named, and on standard error how many buckets it read |
+| `remove STORE [NAME=VALUE]... [--span NAME=LOW..HIGH]...` | Removes the records that such a search would print. It needs a term or a span |
 | `status STORE` | Shows the bits, the tally, the expected reads and any reshuffle's progress |
 | `tune STORE [--pairs N] [--groups N]` | Finishes any reshuffle, or undoes it if it no longer saves reads, and then moves one bit at a time while that saves reads. It commits `--pairs` pairs of buckets in each group (64), and stops early after `--groups` groups |
 | `check STORE` | Reads the whole store, and reports any damage |
+
+A span gives every whole number from LOW to HIGH, both included, as a value in plain digits, so it
+doesn't find `01955` or `c. 1955`. LOW and HIGH have one to nine digits, with no sign or leading
+zero, and LOW is at most HIGH. Spans and terms can repeat, overlap and mix, up to 500 different
+values for a column. Without `--span`, `year=1950..1959` asks for that very text. A search with
+several values is tallied as one, and costs the buckets that those values would read.
 
 It exits with 1 if the disk fails, 2 for a mistake in the command or its input, and 3 if the store
 is damaged. A closed pipe, as after `| head`, ends it quietly with 141. Commands may run at the same
@@ -41,7 +60,9 @@ time, and any of them may be killed and run again.
 A bucket starts as one page of 4 KiB, so choose the total bits to make 2^bits pages hold your
 records. Fuller buckets take overflow pages. `add` holds its input in memory and `search` its
 answer, at about 200 bytes a record for four short columns. That can be 20 times their size as CSV.
-Any command holds the whole of a bucket that it reads.
+Any command holds the whole of a bucket that it reads. The tally keeps 4 bytes for each value of a
+search with several, so 1,000 searches of 500 values for four attributes make it 8 MB. Each search
+then takes about 20 ms longer, and `tune` can keep others waiting for seconds as it chooses a move.
 
 ## How it works
 Bit n of an address is bit n of its owner's hash (src/layout.stet). When a bit changes hands, a
@@ -64,9 +85,11 @@ out in no bucket but its own, at most once. Each change is proved to leave it so
   A bucket is written to its own chain of pages, as bytes that decode to the same records.
 
 **Searches.**
-- The query that a search or a remove uses asks for what each of its terms says, and nothing else.
-  Parsing refuses the terms only if one isn't NAME=VALUE for a column, or repeats a name.
-- A search reads exactly the buckets that fit its known bits, and counts the reads it makes.
+- The query that a search or a remove uses asks for what each of its terms and spans says, and
+  nothing else. Parsing refuses them just when one is malformed or names no column, or a column gets
+  more than 500 different values.
+- A search reads exactly the buckets that fit some combination of its values, each once, and counts
+  the reads it makes. A remove reads no others, and none twice.
 
 **Bits.**
 - A reshuffle starts only if it strictly lowers the reads for the tally that was just loaded. An add
@@ -77,9 +100,9 @@ out in no bucket but its own, at most once. Each change is proved to leave it so
   expected reads, where each layout counts for the share of the pairs that follow it.
 - No tally is decoded unless its file ends with the checksum of all the rest.
 - A tally's reads are the number of buckets that its searches would read if they were made again,
-  between reshuffles.
-- A search that answers tries once to record the attributes that it named. Recording one drops only
-  the oldest, and only from a full tally.
+  between reshuffles, with one value or several.
+- A search that answers tries once to record the attributes that it named, and its values' hashes if
+  it gave some attribute several. Recording one drops only the oldest, and only from a full tally.
 - Of all the one-bit moves that save reads and that the taker can use, the planner picks one that
   saves the most.
 - Every attribute always has a bit.
@@ -100,9 +123,12 @@ above. They say what a command does if it succeeds, and not that it will.
   writer's turn at most, that searches can't keep a writer out, and that a slow reader of `search`,
   `status` or `tune` holds up no writer.
 - That damage to a page, the journal or the tally is reported, by `check` too.
-- That the tally's file keeps the latest 1,000 searches, and doesn't change during a writer's turn.
+- That the tally's file keeps the latest 1,000 searches, and doesn't change during a writer's turn,
+  and that one from before there were several values reads as it did.
+- That a search's time doesn't grow with the combinations of its values.
 - That a group deals as many pairs as it should, and that undoing comes to an end.
 - Which bits a taker can use: the census of its values, and the rule that half its groups must split.
+- Which of two moves that save the same is chosen.
 - Reading the arguments, CSV in and out, the order of a search's answer, the counts of records, the
   reports, the exit codes, that searches during a reshuffle read what's expected, and the reuse of
   overflow pages.
