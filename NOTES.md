@@ -1,7 +1,10 @@
 # Notes
 
 ## Open questions about the spec
-None.
+- What if a correction makes a record equal to another, picked or not? The ticket doesn't say. A
+  record is its values, so they become one, as they would by a `remove` and an `add`, and each
+  picked one that changed is counted. So setting the only column that tells two pictures apart
+  leaves one record, with no warning. Should that be reported, or refused?
 
 ## Rules that must always hold
 1. A search returns every record that matches, once, and no other, even halfway through a reshuffle
@@ -12,11 +15,15 @@ None.
    reshuffles, the tally charges each exactly the buckets that it would read if it were made again.
    No group that `tune` deals raises the expected reads for the searches recorded at that moment.
 4. Each record lives in exactly one bucket after any kill, power cut or disk failure.
-5. Records are added or removed all together or not at all, and a change that was reported stays.
+5. Records are added, removed or corrected all together or not at all, and a change that was
+   reported stays.
 6. A damaged page, journal or tally is reported. It's never passed off as an answer, and never
    decides which bit moves, or which way.
 7. No command holds the store's lock while it prints, and every waiting search gets in between the
    groups of a reshuffle. A search waits for one writer's turn at most, however many are waiting.
+8. A correction changes only the columns that it sets, and only in the records that it picks, by the
+   values that they had before.
+9. A refused correction changes nothing.
 
 ## Other rules that a user would notice
 - An attribute never loses its last bit, even if nobody searches by it.
@@ -34,7 +41,9 @@ None.
 - A name can't be empty, have a `=` in it or start with a `-`.
 - `0` has no leading zero, so a span can start or end with it.
 - Bad terms or spans, or too many values, exit with 2 and name the term or column. Nothing is
-  removed or recorded.
+  removed, corrected or recorded.
+- So does a `--set` with no `=`, an unknown column, or a column that's set twice, even to the same
+  value. A missing `--set`, or one that isn't UTF-8, also exits with 2.
 - A search has several values if it gave some attribute, and not just a field, two different ones,
   even if they lead to the same buckets. In `status`, its line follows the one-value line that has
   the same count and attributes.
@@ -42,11 +51,13 @@ None.
 - A CSV that's missing or is a folder, or a STORE that's a plain file, exits with 2 and names the
   path. One that can't be read, as when access is denied, exits with 1.
 - One bad row keeps a whole `add` out.
-- Removes aren't tallied, and nor are searches that name no attribute, since no layout helps those.
+- Removes and corrections aren't tallied, and nor are searches that name no attribute, since no
+  layout helps those.
 - If the tally can't be saved, a search still answers and exits with 0, and says so on standard
   error. Removing the store's file `tally` starts a new one.
-- A damaged tally stops `status`, `check` and `tune` with exit code 3, but no search, add or remove.
-  `tune` deals no further group. One with no checksum, as early builds wrote, is damaged too.
+- A damaged tally stops `status`, `check` and `tune` with exit code 3, but no search, add, remove or
+  correction. `tune` deals no further group. One with no checksum, as early builds wrote, is damaged
+  too.
 - Bits only move during `tune`. A reshuffle that's stopped halfway can stay so for as long as you
   like.
 - Before each group, `tune` judges a reshuffle again by its reads alone. On a tie, or with no
