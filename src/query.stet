@@ -74,7 +74,7 @@ pub fn Query.parse(columns: [Text], terms: [Text], spans: [Text] = []) -> Query 
 }
 
 // Returns the position of the column that a term names, and what follows its first =.
-fn split(term: Text, columns: [Text], form: Str) -> (Size, Text) {
+pub fn split(term: Text, columns: [Text], form: Str) -> (Size, Text) {
   claim succeeds == names_a_column(term, columns)
   claim if succeeds { result.0 < columns.size and is_first(columns, result.0) }
   claim if succeeds {
@@ -148,11 +148,11 @@ fn limit(values: Set<Text>, name: Str) {
 }
 
 // Whether a term is this name, its first =, and this value.
-spec fn says(term: Text, name: Text, value: Text) -> Bool {
+pub spec fn says(term: Text, name: Text, value: Text) -> Bool {
   not name.has('=') and term.bytes == name.bytes + ['='] + value.bytes
 }
 
-spec fn names_a_column(term: Text, columns: [Text]) -> Bool {
+pub spec fn names_a_column(term: Text, columns: [Text]) -> Bool {
   term.has('=') and columns.any(column => column == term.cut('=').0)
 }
 
@@ -192,7 +192,7 @@ spec fn are_too_many(values: Set<Text>, name: Text, terms: [Text], spans: [Text]
 }
 
 // Whether no earlier column has this one's name, as in any store.
-spec fn is_first(columns: [Text], column: Int) -> Bool {
+pub spec fn is_first(columns: [Text], column: Int) -> Bool {
   0 <= column < columns.size and every earlier in 0..column { columns[earlier] != columns[column] }
 }
 

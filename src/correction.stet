@@ -1,0 +1,72 @@
+// What a correction does to each record that it picks.
+import ./problem { Refused }
+import ./query { Record, is_first, names_a_column, says, split }
+
+// For each column, its new value, or none to leave it alone.
+pub data Correction { values: List<Text?> }
+
+// Reads settings such as "title=Two women".
+pub fn Correction.parse(columns: [Text], settings: [Text]) -> Correction {
+  claim if succeeds { result.sets_just(columns, settings) }
+
+  // It only refuses a setting that names no column, or the same one as an earlier setting.
+  claim succeeds == are_fair(columns, settings)
+
+  var correction = Correction { values: columns.map(_ => none) }
+  for setting in settings {
+    (column, value) = split(setting, columns, "NAME=VALUE")
+    if correction.values[column] is not none {
+      fail Refused { why: "{columns[column]} is set twice" }
+    }
+
+    correction.values[column] = value
+  }
+
+  correction
+}
+
+spec fn are_fair(columns: [Text], settings: [Text]) -> Bool {
+  every at, setting in settings {
+    names_a_column(setting, columns)
+      and every earlier in settings[..at] { earlier.cut('=').0 != setting.cut('=').0 }
+  }
+}
+
+// Whether each column has the value that's given for its name, and none if none is.
+spec fn Correction.sets_just(self, columns: [Text], settings: [Text]) -> Bool {
+  @values.size == columns.size and every column, new_value in @values {
+    every value: Text {
+      (new_value == value)
+        == (is_first(columns, column)
+          and any setting in settings { says(setting, columns[column], value) })
+    }
+  }
+}
+
+// Whether `after` has the new value in each column that's set, and is like `before` in the rest.
+pub spec fn Correction.turns(self, before: [Text], after: [Text]) -> Bool {
+  before.size == @values.size
+    and after.size == @values.size
+    and every column, value in @values { after[column] == (value else before[column]) }
+}
+
+// Whether a record lacks any of the new values.
+pub fn Correction.changes(self, record: [Text]) -> Bool {
+  require record.size == @values.size
+  claim result == not @turns(record, record)
+
+  for column, new_value in @values {
+    if new_value is some(value) and value != record[column] { return true }
+  }
+
+  false
+}
+
+pub fn Correction.apply(self, edit record: Record) {
+  require record.size == @values.size
+  claim @turns(old record, record)
+
+  for column, new_value in @values {
+    if new_value is some(value) { record[column] = value }
+  }
+}
