@@ -148,6 +148,21 @@ pub fn Store.add(take self, take records: List<Record>) -> Size {
   claim before Store.commit(after) { after.catalog.placement == old @catalog.placement }
   claim if succeeds { Store.commit returned _ }
 
+  added = @insert(records)
+  @commit()
+  added
+}
+
+// Puts each record in its own bucket, unless it's there already. Returns how many were new.
+fn Store.insert(edit self, take records: List<Record>) -> Size {
+  claim @catalog.columns == old @catalog.columns and @catalog.placement == old @catalog.placement
+  claim every start: Buckets, record: Record {
+    if succeeds and reads_back(start) and (old self).is_in_place(record, start) {
+      @is_in_place(record, start)
+        and @has(record, start) == ((old self).has(record, start) or (old records).has(record))
+    }
+  }
+
   spec was = self
   arrivals = by_home(@catalog, records).into_list()
   spec groups = arrivals
@@ -175,7 +190,6 @@ pub fn Store.add(take self, take records: List<Record>) -> Size {
   }
 
   @catalog.record_count += added
-  @commit()
   added
 }
 
