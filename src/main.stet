@@ -38,6 +38,7 @@ claim before Placement.advanced(placement, direction) {
 claim never uses Store.commit except [
   Store.add,
   Store.remove,
+  Store.correct,
   Store.start_reshuffle,
   Store.reshuffle,
 ]

@@ -2,6 +2,7 @@
 import bytes { Bytes }
 import ./catalog { Catalog, no_match_is_missed }
 import ./chains { Chain, Chains }
+import ./correction { Correction }
 import ./layout { Bucket, Layout, Slot }
 import ./page_file { Access }
 import ./placement { Direction, a_step_stays_in_its_pair }
@@ -39,6 +40,13 @@ spec fn reads_back(start: Buckets) -> Bool {
 spec fn Store.is_in_place(self, record: Record, start: Buckets) -> Bool {
   record.size == @catalog.columns.size and every bucket in 0..@catalog.bucket_count() {
     @held_in(bucket, start).count_of(record) <= Int(bucket == @catalog.home_of(record))
+  }
+}
+
+// Whether that's so of every record that has a value for each column.
+spec fn Store.is_in_order(self, start: Buckets) -> Bool {
+  every record: Record {
+    if record.size == @catalog.columns.size { @is_in_place(record, start) }
   }
 }
 
@@ -303,10 +311,75 @@ pub fn Store.remove(take self, query: Query) -> Size {
     no_match_is_missed(@catalog, query, record)
   }
 
-  @catalog.record_count = Size.of(@catalog.record_count - removed)
-    else fail Damaged { what: "there are more records than the catalog counts" }
+  @deduct(removed)
   @commit()
   removed
+}
+
+fn Store.deduct(edit self, records_gone: Size) {
+  @catalog.record_count = Size.of(@catalog.record_count - records_gone)
+    else fail Damaged { what: "there are more records than the catalog counts" }
+}
+
+// Corrects the matching records, and returns how many of them changed. One may then belong in
+// another bucket, or be equal to another record, so they're all taken out and then inserted.
+pub fn Store.correct(take self, query: Query, correction: Correction) -> Size {
+  require query.values.size == @catalog.columns.size
+  require correction.values.size == @catalog.columns.size
+
+  // It commits the records that it didn't pick, what the picked ones turn into, and nothing else,
+  // each once and in its own bucket.
+  claim before Store.commit(after) {
+    every start: Buckets, record: Record {
+      if reads_back(start)
+          and (old self).is_in_order(start)
+          and record.size == after.catalog.columns.size {
+        after.is_in_place(record, start)
+          and after.has(record, start)
+            == (((old self).has(record, start) and not query.is_met_by(record))
+              or any picked: Record {
+                (old self).has(picked, start)
+                  and query.is_met_by(picked)
+                  and correction.turns(picked, record)
+              })
+      }
+    }
+  }
+
+  claim before Store.commit(after) {
+    after.catalog.columns == old @catalog.columns
+      and after.catalog.placement == old @catalog.placement
+  }
+
+  claim if succeeds { Store.commit returned _ }
+
+  var records = @take_out_mistaken(query, correction)
+  changed = records.size
+  for edit record in records { correction.apply(edit record) }
+  _ = @insert(records)
+  @commit()
+  changed
+}
+
+// Takes out the matching records that a correction would change, and returns them.
+fn Store.take_out_mistaken(edit self, query: Query, correction: Correction) -> List<Record> {
+  var taken = List<Record>()
+  for bucket in @catalog.buckets_for(query) {
+    var held = @read_bucket(bucket)
+    mistaken = held.filter(record => is_mistaken(record, query, correction))
+    if not mistaken.is_empty() {
+      held.retain(record => not is_mistaken(record, query, correction))
+      @write_bucket(bucket, held)
+      taken.append(mistaken)
+    }
+  }
+
+  @deduct(taken.size)
+  taken
+}
+
+fn is_mistaken(record: Record, query: Query, correction: Correction) -> Bool {
+  query.matches(record) and correction.changes(record)
 }
 
 // Starts to move to a layout in which the bit at `slot` has another owner.

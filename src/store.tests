@@ -48,6 +48,31 @@ test "remove takes the records that match, and no others" {
   expect Store.open("store", :reading).check() == 1
 }
 
+fn correct(terms: [Text], settings: [Text]) -> Size {
+  opened = Store.open("store", :writing)
+  columns = copy opened.catalog.columns
+  opened.correct(Query.parse(columns, terms), Correction.parse(columns, settings))
+}
+
+test "a record whose attribute is corrected is found by its new value" {
+  create_store()
+  _ = add([["Peru", "1971", "Lima"], ["Peru", "1980", "Cusco"]])
+  country = each("Mali", "Chad", "Togo", "")
+  expect correct(["country=Peru", "title=Lima"], ["country={country}"]) == 1
+  expect search(["country={country}", "year=1971"]).records == [[country, "1971", "Lima"]]
+  expect search(["country=Peru"]).records == [["Peru", "1980", "Cusco"]]
+  _ = Store.open("store", :reading).check()
+}
+
+test "records that a correction makes equal become one, and each that changed is counted" {
+  create_store()
+  _ = add([["Peru", "1971", "Lima"], ["Peru", "1917", "Lima"], ["Peru", "971", "Lima"]])
+  terms: List<Text> = if each(true, false) { ["title=Lima"] } else { ["year=1917", "year=971"] }
+  expect correct(terms, ["year=1971"]) == 2
+  expect search([]).records == [["Peru", "1971", "Lima"]]
+  expect Store.open("store", :reading).check() == 1
+}
+
 test "check finds a record that's lost, doubled or in the wrong bucket" {
   create_store()
   record: Record = ["Peru", "1971", "Lima"]
@@ -73,12 +98,14 @@ type Value = Int where 0 <= it < 5
 data Picture { country: Value, year: Value, title: Value }
 type Values = List<Value> where it.size <= 3
 data Wanted { country: Values = [], year: Values = [], title: Values = [] }
+data Settings { country: Value? = none, year: Value? = none, title: Value? = none }
 type SmallSlot = Int where 0 <= it < 4
 type FewPairs = Int where 1 <= it <= 5
 
 type Step =
   | add(List<Picture>)
   | remove(Wanted)
+  | correct(Wanted, Settings)
   | search(Wanted)
   | reshuffle(SmallSlot, Direction, FewPairs)  // Takes the one that's under way, if there is one.
 
@@ -100,6 +127,28 @@ fn Wanted.covers(self, picture: Picture) -> Bool {
   (@country.is_empty() or @country.has(picture.country))
     and (@year.is_empty() or @year.has(picture.year))
     and (@title.is_empty() or @title.has(picture.title))
+}
+
+fn Settings.correction(self) -> Correction {
+  Correction {
+    values: [@country.map(n => "{n}"), @year.map(n => "{n}"), @title.map(n => title_text(n))],
+  }
+}
+
+fn Settings.given_to(self, picture: Picture) -> Picture {
+  Picture {
+    country: @country else picture.country,
+    year: @year else picture.year,
+    title: @title else picture.title,
+  }
+}
+
+fn expect_correction(wanted: Wanted, settings: Settings, edit model: Set<Picture>) {
+  expect Store.open("store", :writing).correct(wanted.query(), settings.correction())
+    == model.count(picture => wanted.covers(picture) and settings.given_to(picture) != picture)
+  model = Set.of(model.map(picture => {
+    if wanted.covers(picture) { settings.given_to(picture) } else { picture }
+  }))
 }
 
 fn reshuffle_some(slot: Slot, direction: Direction, pairs: Size) {
@@ -135,6 +184,7 @@ test "the store agrees with a plain set, through any reshuffles" (steps: List<St
           == model.count(picture => wanted.covers(picture))
         model.retain(picture => not wanted.covers(picture))
       }
+      :correct(wanted, settings) => expect_correction(wanted, settings, edit model)
       :search(wanted) => expect_search(wanted, model)
       :reshuffle(slot, direction, pairs) => reshuffle_some(slot, direction, pairs)
     }
@@ -161,6 +211,19 @@ test "every search is exact after each pair of a reshuffle, either way, whicheve
 
   opened = Store.open("store", :reading)
   expect opened.catalog.placement.layout.share_of(0) == if slot < 2 { 1 } else { 3 }
+}
+
+test "a correction moves records to their own buckets at any point of a reshuffle" {
+  create("store", Catalog.parse(["country=2", "year=2"], ["title"]))
+  pictures = List.filled_by(25, n => Picture { country: n / 5, year: n % 5, title: n % 3 })
+  _ = add(pictures.map(picture => picture.record()))
+  reshuffle_some(each(0..4), :forwards, each(1..8))
+
+  var model = Set.of(pictures)
+  expect_correction(Wanted { country: [0, 1] }, Settings { country: 3 }, edit model)
+  expect_correction(Wanted { title: [2] }, Settings { year: 4, title: 4 }, edit model)
+  _ = Store.open("store", :reading).check()
+  for year in 0..5 { expect_search(Wanted { year: [year] }, model) }
 }
 
 test "check finds a page that two chains share" {
