@@ -4,6 +4,7 @@ import io
 import system
 import ./catalog { Catalog }
 import ./chains
+import ./correction { Correction }
 import ./output { print_line }
 import ./page_file { PageFile }
 import ./placement { Placement }
@@ -65,6 +66,7 @@ type Command =
   | add(store: cli.File, csv: cli.File?)  // add the records in a CSV file, or on standard input
   | search(store: cli.File, Wanted)       // print the records that have a value given for each NAME
   | remove(store: cli.File, Unwanted)     // remove the records that a search would print
+  | correct(store: cli.File, Mistaken)    // set columns in the records that a search would print
   | status(store: cli.File)               // show the bits, the tally and the expected reads
   | tune(store: cli.File, Tune)           // move bits to the attributes that people search by
   | check(store: cli.File)                // read the whole store, and report any damage
@@ -80,6 +82,14 @@ data Unwanted {
   spans: List<Text>,  // give NAME each whole number from LOW to HIGH
 } where terms.size + spans.size > 0, "remove needs a term or a span"
 
+data Mistaken {
+  terms: List<Text>,     // NAME=VALUE. Repeat a NAME for a choice of values
+  spans: List<Text>,     // give NAME each whole number from LOW to HIGH
+  settings: List<Text>,  // give the column NAME this value in each of those records
+}
+  where terms.size + spans.size > 0, "correct needs a term or a span",
+    settings.size > 0, "correct needs a --set"
+
 data Create {
   fields: List<Text>,  // a column that's stored, but has no part in the address
 }
@@ -94,6 +104,11 @@ type Count = Int where it >= 1
 Command is cli.Cli
 Wanted is cli.Cli { terms as "TERMS", spans as "--span NAME=LOW..HIGH" }
 Unwanted is cli.Cli { terms as "TERMS", spans as "--span NAME=LOW..HIGH" }
+
+Mistaken is cli.Cli {
+  terms as "TERMS", spans as "--span NAME=LOW..HIGH", settings as "--set NAME=VALUE"
+}
+
 Tune is cli.Cli { pairs as "--pairs N", groups as "--groups N" }
 Create is cli.Cli { fields as "--field NAME" }
 
@@ -119,6 +134,9 @@ fn run(command: Command) {
     :add(folder, file) => add(folder.path(), file?.path())
     :search(folder, wanted) => search(folder.path(), wanted.terms, wanted.spans)
     :remove(folder, unwanted) => remove(folder.path(), unwanted.terms, unwanted.spans)
+    :correct(folder, mistaken) => {
+      correct(folder.path(), mistaken.terms, mistaken.spans, mistaken.settings)
+    }
     :status(folder) => status(folder.path())
     :tune(folder, options) => {
       tuning.tune(folder.path(), options.pairs, options.groups)
@@ -194,6 +212,26 @@ fn remove(folder: Path, terms: [Text], spans: [Text]) {
   opened = Store.open(folder, :writing)
   query = Query.parse(opened.catalog.columns, as_typed(terms), as_typed(spans))
   print_line("removed {report.records(opened.remove(query))}")
+}
+
+fn correct(folder: Path, terms: [Text], spans: [Text], settings: [Text]) {
+  claim before Store.correct(opened, query, _) { was_asked(query, opened.catalog, terms, spans) }
+  claim before Store.correct(opened, _, correction) {
+    any Correction.parse(columns, typed) returned parsed {
+      parsed == correction
+        and columns == opened.catalog.columns
+        and as_typed(settings) returned typed
+    }
+  }
+
+  // A refused correction commits nothing, and none is recorded as a search.
+  claim if fails Refused(_) { chains.Chains.commit never called }
+  claim tally.save_search never called
+
+  opened = Store.open(folder, :writing)
+  query = Query.parse(opened.catalog.columns, as_typed(terms), as_typed(spans))
+  correction = Correction.parse(opened.catalog.columns, as_typed(settings))
+  print_line("corrected {report.records(opened.correct(query, correction))}")
 }
 
 fn check(folder: Path) {
