@@ -261,6 +261,7 @@ test "whatever fails, a remove takes every match or none" with scenarios {
 table Concurrent | arguments: Str {
   add            | "add s more.csv"
   remove         | "remove s photographer=Keita"
+  correct        | "correct s country=Mali --set photographer=Keita --set year=1959"
   search         | "search s country=Mali"
   span           | "search s --span year=1955..1959"
 }
@@ -798,5 +799,35 @@ test "a damaged tally doesn't stop a correction" with scenarios {
     write_file("s/tally", "scribble")
     expect run_command("correct s year=1956 --set year=1957")
       == CommandResult { stdout: "corrected 2 records\n" }
+  })
+}
+
+test "whatever fails, a correction moves every record or none, even halfway" with scenarios {
+  with_stopped_reshuffle(() => {
+    // Two titles this long need an overflow page.
+    settings = "--set orientation=round --set title={"x".repeat(2100)}"
+    check_all_or_nothing("correct p --span year=1955..1959 {settings}", reads: [
+      "search p",
+      "search p orientation=round",
+      "check p",
+    ])
+  })
+}
+
+test "corrections and a search can run during a reshuffle, and none is lost" with scenarios {
+  with_stopped_reshuffle(() => {
+    commands: List<Text> = [
+      "correct p year=1956 --set year=1957",
+      "tune p --pairs 1",
+      "correct p orientation=square --set orientation=round",
+      "search p 'title=Store front'",
+    ]
+    outcomes = simulate(only: [], () => tasks.map(commands, command => run_command(command)))
+    expect outcomes.all(outcome => outcome.exit_code == 0)
+    expect outcomes[0].stdout == "corrected 2 records\n" and outcomes[2] == outcomes[0]
+    expect outcomes[3].stdout.count("Store front") == 1
+    expect output_of("search p year=1957")
+      == "orientation,year,title\nportrait,1957,Two women\nround,1957,Store front\n"
+    expect output_of("check p").starts_with("sound: 10 records")
   })
 }

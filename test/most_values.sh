@@ -14,4 +14,5 @@ printf '%s\n' 'no move would lower the reads' '1,000 records in 256 buckets' \
   'bits: a=3 b=2 c=2 d=1' \
   '1,000 searches by a and b and c and d, with several values: 256.00 buckets on average' \
   'expected reads: 256.00 buckets a search' | diff - tuned
+"$PROGRAM" correct s $spans --set a=1 | grep -qx 'corrected 497 records'
 "$PROGRAM" remove s $spans | grep -qx 'removed 497 records'

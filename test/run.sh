@@ -18,9 +18,20 @@ code=0
 test "$code" -eq 2
 grep -q "isn't UTF-8" err
 
+# A correction's value is kept byte for byte, and one that isn't UTF-8 is refused.
+"$PROGRAM" correct pictures title=Giant --set photographer=Keïta \
+  --set "$(printf 'title= a="b",\r\nc ')"
+code=0
+"$PROGRAM" correct pictures country=Peru --set "$(printf 'title=\377')" 2> err || code=$?
+test "$code" -eq 2
+grep -q "isn't UTF-8" err
+printf 'photographer,country,title\nKeïta,Peru," a=""b"",\r\nc "\n' > expected
+"$PROGRAM" search pictures photographer=Keïta country=Peru | diff expected -
+
 # Output that's lost to a full disk is a disk failure, whichever command printed it.
 for command in "create other a=1" "add pictures in.csv" "search pictures" \
-  "remove pictures country=Chad" "status pictures" "tune pictures" "check pictures"; do
+  "remove pictures country=Chad" "correct pictures country=Chad --set title=" \
+  "status pictures" "tune pictures" "check pictures"; do
   code=0
   "$PROGRAM" $command > /dev/full 2> err || code=$?
   test "$code $(cat err)" = "1 attrhash: standard output: the disk is full" \
