@@ -13,9 +13,14 @@ pub fn Correction.parse(columns: [Text], settings: [Text]) -> Correction {
   claim succeeds == are_fair(columns, settings)
 
   var correction = Correction { values: columns.map(_ => none) }
-  for setting in settings {
+  for at, setting in settings {
+    invariant correction.sets_just(columns, settings[..at]) and are_fair(columns, settings[..at])
+
     (column, value) = split(setting, columns, "NAME=VALUE")
+    prove says(setting, columns[column], value)
     if correction.values[column] is not none {
+      spec first = correction.values[column] else ""
+      prove any earlier in settings[..at] { says(earlier, columns[column], first) }
       fail Refused { why: "{columns[column]} is set twice" }
     }
 
@@ -27,8 +32,11 @@ pub fn Correction.parse(columns: [Text], settings: [Text]) -> Correction {
 
 spec fn are_fair(columns: [Text], settings: [Text]) -> Bool {
   every at, setting in settings {
-    names_a_column(setting, columns)
-      and every earlier in settings[..at] { earlier.cut('=').0 != setting.cut('=').0 }
+    names_a_column(setting, columns) and every earlier in settings[..at] {
+      not any name: Text, first: Text, second: Text {
+        says(earlier, name, first) and says(setting, name, second)
+      }
+    }
   }
 }
 

@@ -355,7 +355,15 @@ pub fn Store.correct(take self, query: Query, correction: Correction) -> Size {
 
   var records = @take_out_mistaken(query, correction)
   changed = records.size
+  spec mistaken = records
   for edit record in records { correction.apply(edit record) }
+  prove records.size == mistaken.size
+    and every i in 0..records.size { correction.turns(mistaken[i], records[i]) }
+
+  prove every record: Record {
+    records.has(record) == any picked in mistaken { correction.turns(picked, record) }
+  }
+
   _ = @insert(records)
   @commit()
   changed
@@ -363,10 +371,59 @@ pub fn Store.correct(take self, query: Query, correction: Correction) -> Size {
 
 // Takes out the matching records that a correction would change, and returns them.
 fn Store.take_out_mistaken(edit self, query: Query, correction: Correction) -> List<Record> {
+  require query.values.size == @catalog.columns.size
+  require correction.values.size == @catalog.columns.size
+  claim @catalog.columns == old @catalog.columns and @catalog.placement == old @catalog.placement
+  claim if succeeds {
+    every record in result { record.size == @catalog.columns.size }
+  }
+
+  claim every start: Buckets, record: Record {
+    if succeeds and reads_back(start) and (old self).is_in_place(record, start) {
+      @is_in_place(record, start)
+        and result.has(record)
+          == ((old self).has(record, start) and is_mistaken(record, query, correction))
+        and @has(record, start) == ((old self).has(record, start) and not result.has(record))
+    }
+  }
+
+  spec was = self
   var taken = List<Record>()
-  for bucket in @catalog.buckets_for(query) {
+  buckets = @catalog.buckets_for(query)
+  for at, bucket in buckets {
+    invariant every record in taken { record.size == @catalog.columns.size }
+    invariant every start: Buckets, other: Bucket, record: Record {
+      if reads_back(start) and record.size == @catalog.columns.size {
+        @held_in(other, start).count_of(record)
+          == if buckets[..at].has(other) and is_mistaken(record, query, correction) {
+            0
+          } else {
+            was.held_in(other, start).count_of(record)
+          }
+      }
+    }
+
+    invariant every start: Buckets, record: Record {
+      if reads_back(start) and was.is_in_place(record, start) {
+        taken.has(record)
+          == (was.has(record, start)
+            and is_mistaken(record, query, correction)
+            and buckets[..at].has(@catalog.home_of(record)))
+      }
+    }
+
     var held = @read_bucket(bucket)
     mistaken = held.filter(record => is_mistaken(record, query, correction))
+    prove every start: Buckets, record: Record {
+      if reads_back(start) and was.is_in_place(record, start) {
+        held.has(record) == (was.has(record, start) and bucket == @catalog.home_of(record))
+      }
+    }
+
+    prove every record: Record {
+      mistaken.has(record) == (held.has(record) and is_mistaken(record, query, correction))
+    }
+
     if not mistaken.is_empty() {
       held.retain(record => not is_mistaken(record, query, correction))
       @write_bucket(bucket, held)
@@ -374,11 +431,20 @@ fn Store.take_out_mistaken(edit self, query: Query, correction: Correction) -> L
     }
   }
 
+  prove every record: Record {
+    if query.is_met_by(record) { buckets.has(@catalog.home_of(record)) }
+  } by {
+    no_match_is_missed(@catalog, query, record)
+  }
+
   @deduct(taken.size)
   taken
 }
 
 fn is_mistaken(record: Record, query: Query, correction: Correction) -> Bool {
+  require record.size == query.values.size, record.size == correction.values.size
+  claim result == (query.is_met_by(record) and not correction.turns(record, record))
+
   query.matches(record) and correction.changes(record)
 }
 
