@@ -36,6 +36,10 @@ Build it with `stet build -o attrhash`, and then:
     1 search by country and year, with several values: 84.00 buckets on average
     1 search by year: 16 buckets each
     expected reads: 50.00 buckets a search
+    $ ./attrhash correct pictures photographer=Keita --set photographer=Keïta
+    corrected 2 records
+    $ ./attrhash correct pictures photographer=Parks year=1956 --set 'title=Store front'
+    corrected 1 record
 
 | Command | What it does |
 |-|-|
@@ -43,6 +47,7 @@ Build it with `stet build -o attrhash`, and then:
 | `add STORE [CSV]` | Adds records from a file or standard input. The first row names the columns |
 | `search STORE [NAME=VALUE]... [--span NAME=LOW..HIGH]...` | Prints as CSV the records that have one of the given values in every column that's named, and on standard error how many buckets it read |
 | `remove STORE [NAME=VALUE]... [--span NAME=LOW..HIGH]...` | Removes the records that such a search would print. It needs a term or a span |
+| `correct STORE [NAME=VALUE]... [--span NAME=LOW..HIGH]... [--set NAME=VALUE]...` | Gives each `--set` column its value in the records that such a search would print, and counts those that changed. It needs a term or a span, and a `--set` |
 | `status STORE` | Shows the bits, the tally, the expected reads and any reshuffle's progress |
 | `tune STORE [--pairs N] [--groups N]` | Finishes any reshuffle, or undoes it if it no longer saves reads, and then moves one bit at a time while that saves reads. It commits `--pairs` pairs of buckets in each group (64), and stops early after `--groups` groups |
 | `check STORE` | Reads the whole store, and reports any damage |
@@ -53,16 +58,21 @@ zero, and LOW is at most HIGH. Spans and terms can repeat, overlap and mix, up t
 values for a column. Without `--span`, `year=1950..1959` asks for that very text. A search with
 several values is tallied as one, and costs the buckets that those values would read.
 
+A correction picks records by the values that they had before. A new value is all that follows the
+first `=`, and may be empty. Records that end up equal in every column become one, so take care when
+you set the column that tells them apart.
+
 It exits with 1 if the disk fails, 2 for a mistake in the command or its input, and 3 if the store
 is damaged. A closed pipe, as after `| head`, ends it quietly with 141. Commands may run at the same
 time, and any of them may be killed and run again.
 
 A bucket starts as one page of 4 KiB, so choose the total bits to make 2^bits pages hold your
-records. Fuller buckets take overflow pages. `add` holds its input in memory and `search` its
-answer, at about 200 bytes a record for four short columns. That can be 20 times their size as CSV.
-Any command holds the whole of a bucket that it reads. The tally keeps 4 bytes for each value of a
-search with several, so 1,000 searches of 500 values for four attributes make it 8 MB. Each search
-then takes about 20 ms longer, and `tune` can keep others waiting for seconds as it chooses a move.
+records. Fuller buckets take overflow pages. `add` holds its input in memory, `search` its answer and
+`correct` the records that it changes, at about 200 bytes a record for four short columns. That can
+be 20 times their size as CSV. Any command holds the whole of a bucket that it reads. The tally
+keeps 4 bytes for each value of a search with several, so 1,000 searches of 500 values for four
+attributes make it 8 MB. Each search then takes about 20 ms longer, and `tune` can keep others
+waiting for seconds as it chooses a move.
 
 ## How it works
 Bit n of an address is bit n of its owner's hash (src/layout.stet). When a bit changes hands, a
@@ -79,22 +89,28 @@ out in no bucket but its own, at most once. Each change is proved to leave it so
   and no other.
 - What an add commits is the old records and the new ones, each once and in its own bucket.
 - What a remove commits is the old records without the matches, each still in its own bucket.
+- What a correction commits is the records that it didn't pick, and each picked one with the new
+  values and its other columns as they were, each once and in the bucket that it now belongs in.
+- A correction that's refused for its terms, spans or values commits nothing, and no correction is
+  recorded as a search.
 - Starting a reshuffle, or dealing a group of pairs either way, commits the same records as before,
   each once and in the bucket that it now belongs in.
-- Those four are the only ways to commit a change to buckets, and none succeeds without its commit.
+- Those five are the only ways to commit a change to buckets, and none succeeds without its commit.
   A bucket is written to its own chain of pages, as bytes that decode to the same records.
 
 **Searches.**
-- The query that a search or a remove uses asks for what each of its terms and spans says, and
-  nothing else. Parsing refuses them just when one is malformed or names no column, or a column gets
-  more than 500 different values.
+- The query that a search, a remove or a correction uses asks for what each of its terms and spans
+  says, and nothing else. Parsing refuses them just when one is malformed or names no column, or a
+  column gets more than 500 different values.
+- A correction sets what each `--set` says, and nothing else. Parsing refuses those just when one
+  has no `=` or names no column, or two name the same column.
 - A search reads exactly the buckets that fit some combination of its values, each once, and counts
   the reads it makes. A remove reads no others, and none twice.
 
 **Bits.**
-- A reshuffle starts only if it strictly lowers the reads for the tally that was just loaded. An add
-  or a remove moves no bit, and a reshuffle only heads for the layout that it was started with, or
-  back to the one that it left.
+- A reshuffle starts only if it strictly lowers the reads for the tally that was just loaded. An add,
+  a remove or a correction moves no bit, and a reshuffle only heads for the layout that it was
+  started with, or back to the one that it left.
 - Each pair is dealt by a tally that was loaded in the same turn at the store. It goes forwards if
   the new layout reads strictly fewer buckets for that tally, and otherwise back. No pair raises the
   expected reads, where each layout counts for the share of the pairs that follow it.
@@ -129,6 +145,7 @@ above. They say what a command does if it succeeds, and not that it will.
 - That a group deals as many pairs as it should, and that undoing comes to an end.
 - Which bits a taker can use: the census of its values, and the rule that half its groups must split.
 - Which of two moves that save the same is chosen.
+- That a correction with no term or span, or no `--set`, is refused.
 - Reading the arguments, CSV in and out, the order of a search's answer, the counts of records, the
   reports, the exit codes, that searches during a reshuffle read what's expected, and the reuse of
   overflow pages.
