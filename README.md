@@ -83,52 +83,60 @@ layout no longer saves reads, it deals the latest pairs back. A group's pages an
 done are saved together in a journal before they're written in place (src/page_file.stet).
 
 ## What's proved
-**Records.** These assume that a bucket reads back as it was last written, and that a record started
-out in no bucket but its own, at most once. Each change is proved to leave it so for the next.
-- At every point of a reshuffle, either way, a search returns each stored record that matches, once,
-  and no other.
-- What an add commits is the old records and the new ones, each once and in its own bucket.
-- What a remove commits is the old records without the matches, each still in its own bucket.
-- What a correction commits is the records that it didn't pick, and each picked one with the new
-  values and its other columns as they were, each once and in the bucket that it now belongs in.
+The proofs say what the store does if it succeeds, and not that it will. It's only tested that each
+command asks the store for the right change, and prints its answer. Nothing here holds if a store's
+folder or files are replaced while a command runs, or a backup is copied over a store that still has
+a file `journal` from a killed one.
+
+**Records.** These assume that a bucket reads back as it was last written, which is only tested. If
+each record starts out once in its own bucket and in no other, every change keeps it so, and:
+- A search returns each stored record that matches, once, and no other, even halfway through a
+  reshuffle or its undoing.
+- An add keeps the old records and stores the new ones.
+- A remove takes out the matches, and nothing else.
+- A correction changes only the records that it picks, and gives them the new values with their
+  other columns as they were. Records that end up equal become one.
 - A correction that's refused for its terms, spans or values commits nothing, and no correction is
   recorded as a search.
-- Starting a reshuffle, or dealing a group of pairs either way, commits the same records as before,
-  each once and in the bucket that it now belongs in.
-- Those five are the only ways to commit a change to buckets, and none succeeds without its commit.
-  A bucket is written to its own chain of pages, as bytes that decode to the same records.
+- Starting a reshuffle, or dealing a group of pairs either way, keeps the same records.
+- Only an add, a remove, a correction or a reshuffle can change the buckets, and none succeeds
+  without its commit. A bucket is saved as bytes that decode to the same records.
 
-**Searches.**
-- The query that a search, a remove or a correction uses asks for what each of its terms and spans
-  says, and nothing else. Parsing refuses them just when one is malformed or names no column, or a
-  column gets more than 500 different values.
+**Terms and searches.**
+- A search, a remove or a correction asks for what each of its terms and spans says, and nothing
+  else. Parsing refuses them just when one is malformed or names no column, or a column gets more
+  than 500 different values.
 - A correction sets what each `--set` says, and nothing else. Parsing refuses those just when one
   has no `=` or names no column, or two name the same column.
 - A search reads exactly the buckets that fit some combination of its values, each once, and counts
-  the reads it makes. A remove reads no others, and none twice.
+  the reads it makes.
+- A remove looks for its matches in no other buckets, and in none twice. That isn't a limit on reads
+  from the disk: it reads each bucket's pages again to save it.
 
 **Bits.**
-- A reshuffle starts only if it strictly lowers the reads for the tally that was just loaded. An add,
-  a remove or a correction moves no bit, and a reshuffle only heads for the layout that it was
+- A reshuffle starts only if it strictly lowers the reads for the tally, as `tune` last loaded it.
+  That no search was recorded in between isn't proved.
+- Of all the one-bit moves that save reads and that the taker can use, the planner picks one that
+  saves the most. That `tune` starts that very move is only tested.
+- An add, a remove or a correction moves no bit. A reshuffle only heads for the layout that it was
   started with, or back to the one that it left.
-- Each pair is dealt by a tally that was loaded in the same turn at the store. It goes forwards if
+- `tune` loads the tally again for each group, once it has the store to itself. It goes forwards if
   the new layout reads strictly fewer buckets for that tally, and otherwise back. No pair raises the
   expected reads, where each layout counts for the share of the pairs that follow it.
-- No tally is decoded unless its file ends with the checksum of all the rest.
-- A tally's reads are the number of buckets that its searches would read if they were made again,
-  between reshuffles, with one value or several.
-- A search that answers tries once to record the attributes that it named, and its values' hashes if
-  it gave some attribute several. Recording one drops only the oldest, and only from a full tally.
-- Of all the one-bit moves that save reads and that the taker can use, the planner picks one that
-  saves the most.
 - Every attribute always has a bit.
 
-**The journal.** A commit that succeeds has written every changed page, and then synced the file. It
-only overwrites a page with what it has first saved in one journal, and only removes that after the
-sync. Finding the journal again after a kill is only tested.
+**The tally.**
+- Between reshuffles, it charges each search the number of buckets that it would read if it were
+  made again, with one value or several.
+- A search that answers is offered to the tally once, with the attributes that it named, and its
+  values' hashes if it gave some attribute several. Recording one drops only the oldest, and only
+  from a full tally.
+- No tally is decoded unless its file ends with the checksum of all the rest.
 
-The proofs about records stop at the chains of pages below, and at the command's input and output
-above. They say what a command does if it succeeds, and not that it will.
+**The journal.** A commit that succeeds has written every page that it was given, and then synced
+the file. It only overwrites a page with what it has first saved in one journal, and only removes
+that after the sync. Turning the changed buckets into those pages, and finding the journal again
+after a kill, are only tested.
 
 ## What's only tested
 - That a new store is empty, that a bucket and the catalog read back as they were written, and that
@@ -145,7 +153,8 @@ above. They say what a command does if it succeeds, and not that it will.
 - That a group deals as many pairs as it should, and that undoing comes to an end.
 - Which bits a taker can use: the census of its values, and the rule that half its groups must split.
 - Which of two moves that save the same is chosen.
-- That a correction with no term or span, or no `--set`, is refused.
+- That a remove or a correction with no term or span is refused, and so is a correction with no
+  `--set`.
 - Reading the arguments, CSV in and out, the order of a search's answer, the counts of records, the
   reports, the exit codes, that searches during a reshuffle read what's expected, and the reuse of
   overflow pages.
