@@ -63,3 +63,58 @@
   should the README say to restore into an empty folder?
 - **A small change can take more memory than the README suggests.** Adding 1,000 short records to a
   39 MB store of 128 buckets took 72 MB, and correcting 500 took 70 MB.
+
+## 2027-01-09, a second look at the same code (92ea5ef)
+
+**Tried on the built program, with nothing found beyond what's below:**
+- 4,760 kills, signals and system call errors in `create`, in a search as it saves the tally, and in
+  `search`, `remove` and `check` on a store that a killed writer left with a journal.
+- Stores from four earlier builds, each with a journal and a reshuffle halfway.
+- A journal of 2.2 GB, a value of 2 GB, ten million records, and choosing a move for the fullest
+  tallies (under 3 s).
+- 300 searches at once, which were all tallied. Six streams of corrections against 20 of searches,
+  and `tune` against 48.
+- Every Unicode character but NUL in a term and a `--set`, odd options and paths, a store inside
+  another, and a link to a store that's switched during a correction. A store whose `pages` is a
+  link to another folder is refused, with exit code 1.
+
+Not tried: several users, or real power cuts. The four bugs above still await a fix.
+
+### Bugs
+
+No lost record or wrong answer turned up in a store that only the program had touched. One small
+bug did, much like the third above:
+
+**5. `create` takes a mistyped path with `..` for a denial of access.**
+- Input: `create nope/../q a=1`, where there's no `nope`.
+- Right: exit code 2 and the path, as `status nope/../q` gives, since it's a mistake in the command.
+- Seen: exit code 1, `access is denied`, and `Limits: denied a read of "nope/..", which package.stet
+  doesn't list`.
+
+### For the owner to decide
+- **A backup that's copied during `tune` is damaged, and may answer wrongly with no warning.** Make
+  `s` with `a=12 b=3` and 200,000 records, search by `b`, and run `cp -r s copy` during `tune s`.
+  `check` refused all six such copies, though `cp` exited with 0 for three. On one, searches for each
+  value of `b` all exited with 0, and missed 1,372 records. Should the README say how to back up a
+  store that's in use, as with `search s > backup.csv`?
+- **A search can wait for more than one writer's turn** (NOTES.md, rule 7), since a waiting writer
+  puts it behind every reader that's already in. On ten million records in 2^20 buckets, start
+  `check`, then a `remove` of one bucket, and then a search of one bucket. The search took 2.3 s, the
+  rest of the `check`, where the `remove` alone takes under 0.1 s. If that `remove` is suspended as
+  it waits, as by Ctrl-Z, searches hang even after the `check` has ended (I gave up at 30 s). A
+  search that's suspended as it waits blocks writers likewise. Should rule 7 say so?
+- **Of two moves that save the same, `tune` can give away the donor's only useful bit.** Make `s`
+  with `year=4 orientation=2`, and 200,000 records over 125 years, half `portrait` and half
+  `landscape`. Search once for each year from 1951 to 1959 and once for `orientation=portrait`, and
+  tune. Expected reads fall from 5.20 to 5.00, but those ten searches then read 1,474 pages, up from
+  1,249. The bit that `orientation` keeps doesn't tell its two values apart, so its search reads
+  every record. Nor does the one bit that the README's store gives it. Should the donor's values
+  count, as the taker's do?
+- **The journal can show records that `pages` hides.** After `chmod 600 s/*`, a killed `correct`
+  leaves a `journal` with mode 644, which has the changed buckets' records as plain text. Should it
+  take the mode of `pages`, or should the README say to protect the folder?
+- **After a kill, every search loads the whole journal until a writer comes.** With one of 371 MB, a
+  search of one bucket took 739 MB of memory, against 3 MB afterwards. `status` and `check` don't
+  mention it. Should they?
+- **A repeated header is stored as a picture.** `cat sample.csv sample.csv | attrhash add pictures`
+  stores one whose photographer is `photographer`, and exits with 0. Should such a row be refused?
