@@ -1,4 +1,6 @@
 // These tests run the real main on a simulated machine.
+import io
+import sim
 import tasks
 import server/scenarios {
   CommandResult, check_all_or_nothing, check_concurrent, read_file_bytes, run_command, write_file,
@@ -829,5 +831,49 @@ test "corrections and a search can run during a reshuffle, and none is lost" wit
     expect output_of("search p year=1957")
       == "orientation,year,title\nportrait,1957,Two women\nround,1957,Store front\n"
     expect output_of("check p").starts_with("sound: 10 records")
+  })
+}
+
+// Runs `command`, and does `meanwhile` just before one of its file operations, each in turn.
+fn interrupted(
+  most_operations: Int,
+  command: concurrent fn() -> CommandResult,
+  meanwhile: concurrent fn(),
+) -> CommandResult {
+  operation = each(1..=most_operations)
+  (outcome, interruption) = sim.pause_at_file_operation(operation, 1m, command, _ => meanwhile())
+  if operation == most_operations { expect interruption is none }  // So none was left out.
+  if interruption is none { meanwhile() }
+  outcome
+}
+
+fn move(from: Path, to: Path) {
+  scenarios.main_host().run_function(() => io.rename(from, to))
+}
+
+test "a store that's swapped in during a correction keeps its records" with scenarios {
+  with_store(() => {
+    _ = output_of("create new photographer=2 country=1 year=1 --field title")
+    _ = output_of("add new", "{header}Keita,Mali,1959,Odalisque\n")
+
+    // The correction has opened the old store, and is waiting for its turn.
+    turn = scenarios.main_host().run_function(() => io.lock("s/pages"))
+    correction = scenarios.start_command("correct s year=1956 --set title=Fixed")
+    scenarios.wait(10ms)
+    move("s", "old")
+    move("new", "s")
+    _ = take turn
+
+    outcome = interrupted(
+      80,
+      () => CommandResult { exit_code: correction.wait_for_exit(10m) else -1 },
+      () => {
+        _ = output_of("add s", "{header}Parks,USA,1932,Store front\n")
+      },
+    )
+
+    expect output_of("search s")
+      == "{header}Keita,Mali,1959,Odalisque\nParks,USA,1932,Store front\n"
+    expect outcome.exit_code == 0 and output_of("search old").count("Fixed") == 2
   })
 }
