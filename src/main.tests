@@ -877,3 +877,101 @@ test "a store that's swapped in during a correction keeps its records" with scen
     expect outcome.exit_code == 0 and output_of("search old").count("Fixed") == 2
   })
 }
+
+table Opener | arguments: Str                    | most_operations: Int {
+  add        | "add STORE rows.csv"              | 90
+  search     | "search STORE a=1"                | 60
+  remove     | "remove STORE b=1"                | 80
+  correct    | "correct STORE b=1 --set a=9"     | 80
+  status     | "status STORE"                    | 30
+  tune       | "tune STORE --pairs 2 --groups 2" | 300
+  check      | "check STORE"                     | 60
+}
+
+fn Opener.run(self, store: Str) -> CommandResult { run_command(@arguments.replace("STORE", store)) }
+
+// What a store says of itself, its searches and its records. It has to be sound.
+fn state_of(store: Str) -> Text {
+  output_of("check {store}") + output_of("status {store}") + output_of("search {store}")
+}
+
+fn make_store(store: Str, attributes: Str, mark: Str) {
+  _ = output_of("create {store} {attributes}")
+  _ = output_of("add {store}", "a,b,c\n" + List.filled_by(8, n => "{n},{n},{mark}\n").join(""))
+  _ = output_of("search {store} b=1 c={mark}")
+}
+
+// Runs a scene with the stores s and new, which has more attributes. Each has a twin.
+fn with_two_stores(scene: fn()) {
+  scenarios.run(main, autostart: false, files: [("rows.csv", "a,b,c\n1,2,3\n")], () => {
+    for name in ["s", "s_twin"] { make_store(name, "a=2 b=1 --field c", "old") }
+    for name in ["new", "new_twin"] { make_store(name, "a=1 b=1 c=1", "new") }
+    scene()
+  })
+}
+
+const was_replaced = "the store was replaced or removed while this command ran"
+
+fn expect_one_store(command: Opener, keeps_old: Bool) {
+  with_two_stores(() => {
+    old_before = state_of("s")
+    new_before = state_of("new")
+    on_old = command.run("s_twin")
+    on_new = command.run("new_twin")
+    outcome = interrupted(
+      command.most_operations,
+      () => command.run("s"),
+      () => {
+        move("s", "old")
+        if not keeps_old {
+          scenarios.main_host().run_function(() => io.remove_tree("old"))
+        }
+
+        move("new", "s")
+      },
+    )
+
+    if outcome == on_new and state_of("s") == state_of("new_twin") {
+      if keeps_old { expect state_of("old") == old_before }
+      return
+    }
+
+    expect state_of("s") == new_before
+    if keeps_old {
+      expect outcome == on_old and state_of("old") == state_of("s_twin")
+    } else if outcome.exit_code == 0 {
+      expect outcome.stdout == on_old.stdout
+    } else {
+      expect outcome.exit_code == 2 and outcome.stderr == refusal(was_replaced).stderr
+    }
+  })
+}
+
+test "whenever a store is swapped, a command acts as if wholly before that or wholly after"
+    with scenarios {
+  expect_one_store(each(Opener.all), keeps_old: true)
+}
+
+test "whenever a store is removed and replaced, a command keeps to one, or says so" with scenarios {
+  expect_one_store(each(Opener.all), keeps_old: false)
+}
+
+test "whenever a store is swapped in for one that's being made, it keeps its records"
+    with scenarios {
+  scenarios.run(main, autostart: false, () => {
+    make_store("new", "a=1 b=1 c=1", "new")
+    before = state_of("new")
+    scenarios.main_host().run_function(() => io.make_folders("s"))
+    outcome = interrupted(
+      40,
+      () => run_command("create s z=1"),
+      () => {
+        move("s", "old")
+        move("new", "s")
+      },
+    )
+
+    expect state_of("s") == before
+    expect outcome == refusal("s isn't empty") or state_of("old").starts_with("sound: 0 records")
+  })
+}
