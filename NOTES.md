@@ -24,6 +24,8 @@
 8. A correction changes only the columns that it sets, and only in the records that it picks, by the
    values that they had before.
 9. A refused correction changes nothing.
+10. A command keeps to one store from start to end, or stops with exit code 2. Swapping a store's
+    folder never damages either store.
 
 ## Other rules that a user would notice
 - An attribute never loses its last bit, even if nobody searches by it.
@@ -32,7 +34,10 @@
 - "The recorded searches" are the latest 1,000.
 - The number of buckets is fixed when the store is made.
 - Writers are served in any order among themselves. The first makes two empty folders in the store,
-  `.gate` and `.next-writer`, which only serve as locks.
+  `.gate` and `.next-writer`, and the first recorded search makes `.tallying`. They only serve as
+  locks.
+- A command's store is the one that STORE named as it started, even for an `add` that's still waiting
+  for its input. STORE may be a link, but the files in it may not.
 - An earlier build needn't read what this one writes.
 - A record is its values: one that's equal in every column to a stored one is skipped. So give
   pictures a field, such as a file name, that tells them apart.

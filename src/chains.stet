@@ -6,6 +6,7 @@ import bytes { Bytes }
 import ./page { Page, PageNumber, end_of_chain, payload_room }
 import ./page_file { Access, PageFile }
 import ./problem { Damaged, Refused }
+import ./store_folder { StoreFolder }
 
 pub type Chain = u32
 
@@ -34,7 +35,7 @@ pub fn create(folder: Path, chain_count: Chain, first: [u8]) {
   })
 }
 
-pub fn Chains.open(folder: Path, access: Access) -> Chains {
+pub fn Chains.open(folder: StoreFolder, access: Access) -> Chains {
   pages = PageFile.open(folder, access)
   var encoded = List<u8>()
   _ = pages.read(0, edit encoded)

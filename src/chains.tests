@@ -2,6 +2,8 @@ import system { FakeDisk }
 
 with Fs, Disk, FileInfo, FileControl = FakeDisk.new()
 
+fn find_store() -> StoreFolder { StoreFolder.open("store") }
+
 table Length | bytes: Size {
   empty      | 0
   short      | 5
@@ -20,7 +22,8 @@ fn pattern(length: Length, seed: u8) -> List<u8> {
 test "chains agree with a list of byte strings" (first: Length, steps: List<Step>) {
   create("store", 3, pattern(first, 0))
   var saved: List<List<u8>> = [pattern(first, 0), [], []]
-  var model = copy saved, chains = Chains.open("store", :writing)
+  folder = find_store()
+  var model = copy saved, chains = Chains.open(folder, :writing)
   for step in steps {
     match step {
       :write(chain, length, seed) => {
@@ -29,12 +32,12 @@ test "chains agree with a list of byte strings" (first: Length, steps: List<Step
       }
       :commit => {
         chains.commit()
-        chains = Chains.open("store", :writing)
+        chains = Chains.open(folder, :writing)
         saved = model
       }
       :abandon => {
         _ = take chains
-        chains = Chains.open("store", :writing)
+        chains = Chains.open(folder, :writing)
         model = saved
       }
     }
@@ -46,7 +49,8 @@ test "chains agree with a list of byte strings" (first: Length, steps: List<Step
 
 test "pages that one chain gives up are used by the next" {
   create("store", 2, pattern(:long, 0))
-  var chains = Chains.open("store", :writing)
+  folder = find_store()
+  var chains = Chains.open(folder, :writing)
   expect chains.page_count() == 5
   chains.write(0, [])
   chains.write(1, pattern(:long, 1))
@@ -55,7 +59,8 @@ test "pages that one chain gives up are used by the next" {
 
 test "check finds a page that's shared or lost, and a chain that doesn't end" {
   create("store", 2, pattern(:just_over, 0))  // Chain 0 has pages 1 and 3, and chain 1 has page 2.
-  var chains = Chains.open("store", :writing)
+  folder = find_store()
+  var chains = Chains.open(folder, :writing)
   chains.pages.write(2, Page { next: 3 })
   expect chains.check() fails Damaged { what: "page 3 is in two chains" }
 

@@ -8,11 +8,12 @@ import ./correction { Correction }
 import ./output { print_line }
 import ./page_file { PageFile }
 import ./placement { Placement }
-import ./problem { Damaged, Refused, refusing_wrong_path }
+import ./problem { Damaged, Refused, Replaced, refusing_wrong_path }
 import ./query { Query }
 import ./report
 import ./sheet
 import ./store { Store }
+import ./store_folder { StoreFolder }
 import ./tally { Search }
 import ./tuning
 
@@ -52,12 +53,16 @@ claim never uses PageFile.write except [chains.Chains.write, chains.Chains.commi
 
 claim never uses files except [
   files.read,
+  StoreFolder.open,
   page_file.create,
   page_file.open_locked,
   PageFile.commit,
   PageFile.trim,
   tally.save_search,
 ]
+
+// A command looks up its store once at most.
+claim before StoreFolder.open(_) { not StoreFolder.open called }
 
 // Keeps records in a hash file whose addresses mix bits from several attributes.
 type Command =
@@ -112,12 +117,17 @@ Mistaken is cli.Cli {
 Tune is cli.Cli { pairs as "--pairs N", groups as "--groups N" }
 Create is cli.Cli { fields as "--field NAME" }
 
+const replaced = "the store was replaced or removed while this command ran"
+
 fn main() -> u8 {
   command = cli.read<Command>("attrhash") catch e { return cli.report(e) }
   run(command) catch e {
     return match e {
       Refused(refused) => complain(2, refused.why)
       Damaged(damaged) => complain(3, "the store is damaged: {damaged.what}")
+      // The paths that the user typed have been found by now, so what's missing was taken away.
+      // A save fails as busy if its draft was.
+      Replaced(_) | io.Error { reason: :missing | :busy, .. } => complain(2, replaced)
       io.Error(failure) => complain(1, "{failure.unquoted()}")
     }
   }
@@ -130,19 +140,21 @@ fn run(command: Command) {
   claim never uses Console except [io.with_stdout]
 
   match command {
-    :create(folder, attributes, options) => create(folder.path(), attributes, options.fields)
-    :add(folder, file) => add(folder.path(), file?.path())
-    :search(folder, wanted) => search(folder.path(), wanted.terms, wanted.spans)
-    :remove(folder, unwanted) => remove(folder.path(), unwanted.terms, unwanted.spans)
-    :correct(folder, mistaken) => {
-      correct(folder.path(), mistaken.terms, mistaken.spans, mistaken.settings)
+    :create(store, attributes, options) => create(store.path(), attributes, options.fields)
+    :add(store, file) => add(StoreFolder.open(store.path()), file?.path())
+    :search(store, wanted) => search(StoreFolder.open(store.path()), wanted.terms, wanted.spans)
+    :remove(store, unwanted) =>
+      remove(StoreFolder.open(store.path()), unwanted.terms, unwanted.spans)
+    :correct(store, mistaken) => {
+      correct(StoreFolder.open(store.path()), mistaken.terms, mistaken.spans, mistaken.settings)
     }
-    :status(folder) => status(folder.path())
-    :tune(folder, options) => {
-      tuning.tune(folder.path(), options.pairs, options.groups)
-      status(folder.path())
+    :status(store) => status(StoreFolder.open(store.path()))
+    :tune(store, options) => {
+      folder = StoreFolder.open(store.path())
+      tuning.tune(folder, options.pairs, options.groups)
+      status(folder)
     }
-    :check(folder) => check(folder.path())
+    :check(store) => check(StoreFolder.open(store.path()))
   }
 }
 
@@ -152,7 +164,7 @@ fn create(folder: Path, attributes: [Text], fields: [Text]) {
   print_line("created {Int(catalog.bucket_count()).with_noun("bucket", "buckets")}")
 }
 
-fn add(folder: Path, file: Path?) {
+fn add(folder: StoreFolder, file: Path?) {
   // The input comes before the lock, since it may be piped from a search of the same store.
   input = refusing_wrong_path(() => io.reader_or_stdin(file).read_all())
   opened = Store.open(folder, :writing)
@@ -163,7 +175,7 @@ fn add(folder: Path, file: Path?) {
   print_line("added {report.records(added)}{repeats}")
 }
 
-fn search(folder: Path, terms: [Text], spans: [Text]) {
+fn search(folder: StoreFolder, terms: [Text], spans: [Text]) {
   claim before Store.search(opened, query) { was_asked(query, opened.catalog, terms, spans) }
 
   // Each search is tallied once, as the query that it ran.
@@ -195,10 +207,11 @@ fn search(folder: Path, terms: [Text], spans: [Text]) {
 
 // Returns why not, if the tally can't be saved, as on a full or read-only disk. The search's answer
 // is still right.
-fn try_to_record(folder: Path, attribute_count: Size, made: Search) -> Text? {
+fn try_to_record(folder: StoreFolder, attribute_count: Size, made: Search) -> Text? {
   tally.save_search(folder, attribute_count, made) catch e {
     return match e {
       Damaged(damaged) => damaged.what
+      Replaced(_) => replaced
       io.Error(failure) => "{failure.unquoted()}"
     }
   }
@@ -206,7 +219,7 @@ fn try_to_record(folder: Path, attribute_count: Size, made: Search) -> Text? {
   none
 }
 
-fn remove(folder: Path, terms: [Text], spans: [Text]) {
+fn remove(folder: StoreFolder, terms: [Text], spans: [Text]) {
   claim before Store.remove(opened, query) { was_asked(query, opened.catalog, terms, spans) }
 
   opened = Store.open(folder, :writing)
@@ -214,7 +227,7 @@ fn remove(folder: Path, terms: [Text], spans: [Text]) {
   print_line("removed {report.records(opened.remove(query))}")
 }
 
-fn correct(folder: Path, terms: [Text], spans: [Text], settings: [Text]) {
+fn correct(folder: StoreFolder, terms: [Text], spans: [Text], settings: [Text]) {
   claim before Store.correct(opened, query, _) { was_asked(query, opened.catalog, terms, spans) }
   claim before Store.correct(opened, _, correction) {
     any Correction.parse(columns, typed) returned parsed {
@@ -234,7 +247,7 @@ fn correct(folder: Path, terms: [Text], spans: [Text], settings: [Text]) {
   print_line("corrected {report.records(opened.correct(query, correction))}")
 }
 
-fn check(folder: Path) {
+fn check(folder: StoreFolder) {
   opened = Store.open(folder, :reading)
   fullest = opened.check()
   _ = tally.load(folder, opened.catalog.attribute_count())
@@ -243,7 +256,7 @@ fn check(folder: Path) {
   print_line("sound: {records}, and {fullest} in the fullest bucket")
 }
 
-fn status(folder: Path) {
+fn status(folder: StoreFolder) {
   opened = Store.open(folder, :reading)
   lines = report.status(opened.catalog, tally.load(folder, opened.catalog.attribute_count()))
   _ = take opened

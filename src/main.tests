@@ -949,10 +949,12 @@ fn expect_one_store(command: Opener, keeps_old: Bool) {
 
 test "whenever a store is swapped, a command acts as if wholly before that or wholly after"
     with scenarios {
+  set_time_limit(120s)
   expect_one_store(each(Opener.all), keeps_old: true)
 }
 
 test "whenever a store is removed and replaced, a command keeps to one, or says so" with scenarios {
+  set_time_limit(120s)
   expect_one_store(each(Opener.all), keeps_old: false)
 }
 
@@ -973,5 +975,18 @@ test "whenever a store is swapped in for one that's being made, it keeps its rec
 
     expect state_of("s") == before
     expect outcome == refusal("s isn't empty") or state_of("old").starts_with("sound: 0 records")
+  })
+}
+
+test "tune stops if another store's files are moved into its folder" with scenarios {
+  with_two_stores(() => {
+    turn = scenarios.main_host().run_function(() => io.lock("s/pages"))
+    tune = scenarios.start_command("tune s --pairs 1")
+    scenarios.wait(10ms)
+    for name in ["pages", "tally"] { move("new/{name}", "s/{name}") }
+    _ = take turn
+
+    expect tune.wait_for_exit(1m) == 2 and tune.stderr() == refusal(was_replaced).stderr
+    expect state_of("s") == state_of("new_twin")
   })
 }

@@ -7,6 +7,7 @@ import bytes { Bytes }
 import io
 import ./page { Image, Page, PageNumber, Unpadded, padded, page_size }
 import ./problem { Damaged, Refused, refusing_wrong_path }
+import ./store_folder { StoreFolder }
 
 pub type Access = reading | writing
 
@@ -16,28 +17,25 @@ data Journal { pages: Changes }
 Journal is Bytes { is_saved = true }
 
 // Holds a lock until it's dropped. Readers share theirs, and a writer is alone.
-pub type PageFile { folder: Path, file: io.File, access: Access, changes: Changes }
+pub type PageFile { folder: read StoreFolder, file: io.File, access: Access, changes: Changes }
 
 // Makes the file, in a folder that's new or has nothing in it. It appears whole or not at all.
-pub fn create(folder: Path, count: PageNumber, image_of: fn(PageNumber) -> Image) {
-  refusing_wrong_path(() => io.make_folders(folder))
-  _gate = io.lock("{folder}/")
+pub fn create(path: Path, count: PageNumber, image_of: fn(PageNumber) -> Image) {
+  files = refusing_wrong_path(() => io.Folder.open_or_create(path))
+  _gate = files.lock()
 
   // An earlier try that was killed may have left a hidden file.
-  if io.list_names(folder).any(name => not name.starts_with(".")) {
-    fail Refused { why: "{folder.display()} isn't empty" }
+  if files.list_names().any(name => not name.starts_with(".")) {
+    fail Refused { why: "{path.display()} isn't empty" }
   }
 
-  io.save_with("{folder}/pages", add => for number in 0..count { add(image_of(number)) })
+  files.save_with("pages", add => for number in 0..count { add(image_of(number)) })
 }
 
-pub fn PageFile.open(folder: Path, access: Access) -> PageFile {
-  if io.stat("{folder}/pages")?.kind != :file {
-    fail Refused { why: "there's no store in {folder.display()}" }
-  }
-
-  file = open_locked(folder, access)
-  var pages = PageFile { folder, file, access, changes: read_journal(folder) }
+pub fn PageFile.open(folder: StoreFolder, access: Access) -> PageFile {
+  file = open_locked(folder.files, access)
+  var pages = PageFile { folder, file, access, changes: read_journal(folder.files) }
+  folder.confirm()
   if access is :writing { pages.commit() }
   pages
 }
@@ -50,42 +48,42 @@ pub fn PageFile.open(folder: Path, access: Access) -> PageFile {
 // - .gate: a writer that has gone ahead holds it until it's in. Later readers wait behind that, so
 //   a stream of them can't keep it out.
 // - .next-writer: all the writers but one wait here, out of the readers' way.
-fn open_locked(folder: Path, access: Access) -> io.File {
+fn open_locked(files: io.Folder, access: Access) -> io.File {
   match access {
-    :reading => open_shared(folder)
-    :writing => open_alone(folder)
+    :reading => open_shared(files)
+    :writing => open_alone(files)
   }
 }
 
-fn open_shared(folder: Path) -> io.File {
-  file = io.open("{folder}/pages")
-  _waiting = io.lock("{folder}/", shared: true)
+fn open_shared(files: io.Folder) -> io.File {
+  file = files.open("pages")
+  _waiting = files.lock(shared: true)
 
   // The disk may be read-only, so it's left to the first writer to make the gate.
-  if io.exists("{folder}/.gate") { _passing = io.lock("{folder}/.gate/", shared: true) }
+  if files.exists(".gate") { _passing = files.subfolder(".gate").lock(shared: true) }
   file.lock(shared: true)
   file
 }
 
-fn open_alone(folder: Path) -> io.File {
-  file = io.open_to_write("{folder}/pages", create: false)
-  io.make_folders("{folder}/.gate", durable: false)
-  io.make_folders("{folder}/.next-writer", durable: false)
-  _next_writer = io.lock("{folder}/.next-writer/")
+fn open_alone(files: io.Folder) -> io.File {
+  file = files.open_to_write("pages", create: false)
+  files.make_folders(".gate", durable: false)
+  files.make_folders(".next-writer", durable: false)
+  _next_writer = files.subfolder(".next-writer").lock()
 
   // Sit out the last writer's turn, and then let in the readers that came during it.
   file.lock(shared: true)
   file.unlock()
-  no_reader_waits = io.lock("{folder}/")
-  _gate = io.lock("{folder}/.gate/")
+  no_reader_waits = files.lock()
+  _gate = files.subfolder(".gate").lock()
   _ = take no_reader_waits
 
   file.lock()
   file
 }
 
-fn read_journal(folder: Path) -> Changes {
-  saved = io.read("{folder}/journal") catch io.Error { reason: :missing, .. } { return Map() }
+fn read_journal(files: io.Folder) -> Changes {
+  saved = files.read("journal") catch io.Error { reason: :missing, .. } { return Map() }
   if bytes.try_decode<Journal>(saved) is some(journal)
       and journal.pages.all(
         (number, saved_page) => Page.read(number, padded(saved_page)) is not none
@@ -154,7 +152,8 @@ pub fn PageFile.commit(edit self) {
     changes.retain((number, _) => offset_of(number) < end)
   }
 
-  overwrite(@folder, @file, Journal { pages: changes })
+  @folder.confirm()
+  overwrite(@folder.files, @file, Journal { pages: changes })
 }
 
 // Writes those of the pages that lie past the end of the file, and makes them durable.
@@ -173,32 +172,34 @@ fn extend(file: io.File, end: Size, pages: Changes) {
   file.sync()
 }
 
-fn overwrite(folder: Path, file: io.File, journal: Journal) {
+fn overwrite(files: io.Folder, file: io.File, journal: Journal) {
   // A page is only overwritten once a journal that has its new contents is on the disk.
   claim before io.File.write_at(_, at, image) {
-    any io.save(_, saved, durable) returned _ { durable and saved == bytes.encode(journal) }
+    any io.Folder.save(_, _, saved, _, durable) returned _ {
+      durable and saved == bytes.encode(journal)
+    }
       and any number, changed in journal.pages {
         at == offset_of(number) and image == padded(changed)
       }
   }
 
   // The journal is only removed once all its pages have been written, and then synced.
-  claim before io.remove(removed, _) {
-    io.save(removed) returned _
+  claim before io.Folder.remove(_, removed, _) {
+    io.Folder.save(_, removed) returned _
       and io.File.sync(file) returned _
       and every number, changed in journal.pages { was_written(file, number, changed) }
   }
 
   claim before io.File.write_at(_, _, _) { not io.File.sync called }
-  claim if succeeds { io.remove returned _ }
+  claim if succeeds { io.Folder.remove returned _ }
 
-  io.save("{folder}/journal", bytes.encode(journal))
+  files.save("journal", bytes.encode(journal))
   for number, changed in journal.pages { file.write_at(offset_of(number), padded(changed)) }
   file.sync()
 
   // If a power cut brings the journal back, it only repeats what the file has. The next commit
   // replaces it for good before it overwrites anything.
-  io.remove("{folder}/journal", durable: false)
+  files.remove("journal", durable: false)
 }
 
 spec fn was_written(file: io.File, number: PageNumber, changed: Unpadded) -> Bool {

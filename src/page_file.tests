@@ -6,20 +6,23 @@ import tasks
 
 with Fs, Disk, FileInfo, FileControl = FakeDisk.new()
 
+fn find_store() -> StoreFolder { StoreFolder.open("store") }
+
 fn create_old() {
   create("store", 3, number => Page { payload: "old" }.image(number))
 }
 
 // Changes two pages, and adds a third.
 fn change() {
-  var pages = PageFile.open("store", :writing)
+  folder = find_store()
+  var pages = PageFile.open(folder, :writing)
   for number in [u32(0), 2, 3] { pages.write(number, Page { payload: "new" }) }
   pages.commit()
 }
 
 fn text_of(number: PageNumber, access: Access = :reading) -> Text {
   var contents = List<u8>()
-  _ = PageFile.open("store", access).read(number, edit contents)
+  _ = PageFile.open(find_store(), access).read(number, edit contents)
   contents.utf8_lossy()
 }
 
@@ -33,7 +36,8 @@ test "a commit changes the pages that were written, and leaves no journal" {
 
 test "writes that aren't committed are dropped" {
   create_old()
-  var pages = PageFile.open("store", :writing)
+  folder = find_store()
+  var pages = PageFile.open(folder, :writing)
   pages.write(1, Page { payload: "new" })
   _ = take pages
   expect text_of(1) == "old"
@@ -81,12 +85,12 @@ test "any flipped bit in a journal is noticed, and so is a journal that's cut sh
 
   for at in 0..saved.size {
     Fs.files["store/journal"] = saved[..at]
-    expect read_journal("store") fails Damaged { .. }
+    expect read_journal(find_store().files) fails Damaged { .. }
     for bit in 0..8 {
       var changed = copy saved
       changed[at] ^= u8(1) << bit
       Fs.files["store/journal"] = changed
-      expect read_journal("store") fails Damaged { .. }
+      expect read_journal(find_store().files) fails Damaged { .. }
     }
   }
 }
@@ -119,7 +123,8 @@ fn take_turns(runs: [Run]) -> List<List<Turn>> {
     var turns = List<Turn>()
     for _ in 0..run.turns {
       asked = Clock.monotonic()
-      _pages = PageFile.open("store", run.access)
+      folder = find_store()
+      _pages = PageFile.open(folder, run.access)
       began = Clock.monotonic()
       _ = tasks.sleep(run.turn_length)
       turns.push(Turn { access: run.access, asked, began, ended: Clock.monotonic() })

@@ -4,6 +4,9 @@ import io
 // What was asked for can't be done, and nothing has changed.
 pub data Refused { why: Text }
 
+// The store that a command began with is no longer in its folder.
+pub data Replaced {}
+
 // The store's files don't hold what this program would have written.
 pub data Damaged { what: Text }
 

@@ -8,6 +8,7 @@ import ./page_file { Access }
 import ./placement { Direction, a_step_stays_in_its_pair }
 import ./problem { Damaged }
 import ./query { Query, Record }
+import ./store_folder { StoreFolder }
 
 const catalog_chain: Chain = 0
 
@@ -62,7 +63,7 @@ pub fn create(folder: Path, catalog: Catalog) {
   chains.create(folder, catalog.bucket_count() + 1, bytes.encode(catalog))
 }
 
-pub fn Store.open(folder: Path, access: Access) -> Store {
+pub fn Store.open(folder: StoreFolder, access: Access) -> Store {
   opened = Chains.open(folder, access)
   if bytes.try_decode<Catalog>(opened.read(catalog_chain)) is some(found)
       and opened.count() == found.bucket_count() + 1 {

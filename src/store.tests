@@ -3,14 +3,17 @@ import ./page
 
 with Fs, Disk, FileInfo, FileControl = FakeDisk.new()
 
+fn find_store() -> StoreFolder { StoreFolder.open("store") }
+
 fn create_store() {
   create("store", Catalog.parse(["country=2", "year=1"], ["title"]))
 }
 
-fn add(take records: List<Record>) -> Size { Store.open("store", :writing).add(records) }
+fn add(take records: List<Record>) -> Size { Store.open(find_store(), :writing).add(records) }
 
 fn search(terms: [Text]) -> Found {
-  opened = Store.open("store", :reading)
+  folder = find_store()
+  opened = Store.open(folder, :reading)
   opened.search(Query.parse(opened.catalog.columns, terms))
 }
 
@@ -26,10 +29,11 @@ test "a search finds the records that match, in just the buckets that fit" {
 
 test "a record is stored once, however often it's added" {
   create_store()
+  folder = find_store()
   expect add([["Peru", "1971", "Lima"], ["Peru", "1971", "Lima"]]) == 1
   expect add([["Peru", "1971", "Lima"], ["Peru", "1971", "Cusco"]]) == 1
   expect search([]).records.size == 2
-  expect Store.open("store", :reading).catalog.record_count == 2
+  expect Store.open(folder, :reading).catalog.record_count == 2
 }
 
 test "a bucket, and even a record, can be longer than a page" {
@@ -41,43 +45,48 @@ test "a bucket, and even a record, can be longer than a page" {
 
 test "remove takes the records that match, and no others" {
   create_store()
+  folder = find_store()
   _ = add([["Peru", "1971", "Lima"], ["Peru", "1971", "Cusco"], ["Mali", "1980", "Lima"]])
-  opened = Store.open("store", :writing)
+  opened = Store.open(folder, :writing)
   expect opened.remove(Query.parse(opened.catalog.columns, ["title=Lima"])) == 2
   expect search([]).records == [["Peru", "1971", "Cusco"]]
-  expect Store.open("store", :reading).check() == 1
+  expect Store.open(folder, :reading).check() == 1
 }
 
 fn correct(terms: [Text], settings: [Text]) -> Size {
-  opened = Store.open("store", :writing)
+  folder = find_store()
+  opened = Store.open(folder, :writing)
   columns = copy opened.catalog.columns
   opened.correct(Query.parse(columns, terms), Correction.parse(columns, settings))
 }
 
 test "a record whose attribute is corrected is found by its new value" {
   create_store()
+  folder = find_store()
   _ = add([["Peru", "1971", "Lima"], ["Peru", "1980", "Cusco"]])
   country = each("Mali", "Chad", "Togo", "")
   expect correct(["country=Peru", "title=Lima"], ["country={country}"]) == 1
   expect search(["country={country}", "year=1971"]).records == [[country, "1971", "Lima"]]
   expect search(["country=Peru"]).records == [["Peru", "1980", "Cusco"]]
-  _ = Store.open("store", :reading).check()
+  _ = Store.open(folder, :reading).check()
 }
 
 test "records that a correction makes equal become one, and each that changed is counted" {
   create_store()
+  folder = find_store()
   _ = add([["Peru", "1971", "Lima"], ["Peru", "1917", "Lima"], ["Peru", "971", "Lima"]])
   terms: List<Text> = if each(true, false) { ["title=Lima"] } else { ["year=1917", "year=971"] }
   expect correct(terms, ["year=1971"]) == 2
   expect search([]).records == [["Peru", "1971", "Lima"]]
-  expect Store.open("store", :reading).check() == 1
+  expect Store.open(folder, :reading).check() == 1
 }
 
 test "check finds a record that's lost, doubled or in the wrong bucket" {
   create_store()
+  folder = find_store()
   record: Record = ["Peru", "1971", "Lima"]
   _ = add([record])
-  var opened = Store.open("store", :writing)
+  var opened = Store.open(folder, :writing)
   home = opened.catalog.home_of(record)
 
   opened.write_bucket(home, [record, record])
@@ -144,7 +153,8 @@ fn Settings.given_to(self, picture: Picture) -> Picture {
 }
 
 fn expect_correction(wanted: Wanted, settings: Settings, edit model: Set<Picture>) {
-  expect Store.open("store", :writing).correct(wanted.query(), settings.correction())
+  folder = find_store()
+  expect Store.open(folder, :writing).correct(wanted.query(), settings.correction())
     == model.count(picture => wanted.covers(picture) and settings.given_to(picture) != picture)
   model = Set.of(model.map(picture => {
     if wanted.covers(picture) { settings.given_to(picture) } else { picture }
@@ -152,7 +162,8 @@ fn expect_correction(wanted: Wanted, settings: Settings, edit model: Set<Picture
 }
 
 fn reshuffle_some(slot: Slot, direction: Direction, pairs: Size) {
-  opened = Store.open("store", :writing)
+  folder = find_store()
+  opened = Store.open(folder, :writing)
   layout = copy opened.catalog.placement.layout
   if opened.catalog.placement.reshuffle is none
       and layout.handing_over(slot, 1 - layout.owners[slot]) is some(target) {
@@ -161,16 +172,18 @@ fn reshuffle_some(slot: Slot, direction: Direction, pairs: Size) {
     _ = take opened
   }
 
-  Store.open("store", :writing).reshuffle(direction, pairs)
+  Store.open(folder, :writing).reshuffle(direction, pairs)
 }
 
 fn expect_search(wanted: Wanted, model: Set<Picture>) {
+  folder = find_store()
   expected = model.filter(picture => wanted.covers(picture)).map(picture => picture.record())
-  expect Store.open("store", :reading).search(wanted.query()).records.sorted() == expected.sorted()
+  expect Store.open(folder, :reading).search(wanted.query()).records.sorted() == expected.sorted()
 }
 
 test "the store agrees with a plain set, through any reshuffles" (steps: List<Step>) {
   create("store", Catalog.parse(["country=2", "year=2"], ["title"]))
+  folder = find_store()
   var model = Set<Picture>()
   for step in steps {
     match step {
@@ -180,7 +193,7 @@ test "the store agrees with a plain set, through any reshuffles" (steps: List<St
         expect add(pictures.map(picture => picture.record())) == model.size - size_before
       }
       :remove(wanted) => {
-        expect Store.open("store", :writing).remove(wanted.query())
+        expect Store.open(folder, :writing).remove(wanted.query())
           == model.count(picture => wanted.covers(picture))
         model.retain(picture => not wanted.covers(picture))
       }
@@ -189,7 +202,7 @@ test "the store agrees with a plain set, through any reshuffles" (steps: List<St
       :reshuffle(slot, direction, pairs) => reshuffle_some(slot, direction, pairs)
     }
 
-    _ = Store.open("store", :reading).check()
+    _ = Store.open(folder, :reading).check()
   }
 
   expect_search(Wanted {}, model)
@@ -197,6 +210,7 @@ test "the store agrees with a plain set, through any reshuffles" (steps: List<St
 
 test "every search is exact after each pair of a reshuffle, either way, whichever bit moves" {
   create("store", Catalog.parse(["country=2", "year=2"], ["title"]))
+  folder = find_store()
   pictures = List.filled_by(25, n => Picture { country: n / 5, year: n % 5, title: n % 3 })
   _ = add(pictures.map(picture => picture.record()))
   slot = each(0..4)
@@ -209,12 +223,13 @@ test "every search is exact after each pair of a reshuffle, either way, whicheve
     }
   }
 
-  opened = Store.open("store", :reading)
+  opened = Store.open(folder, :reading)
   expect opened.catalog.placement.layout.share_of(0) == if slot < 2 { 1 } else { 3 }
 }
 
 test "a correction moves records to their own buckets at any point of a reshuffle" {
   create("store", Catalog.parse(["country=2", "year=2"], ["title"]))
+  folder = find_store()
   pictures = List.filled_by(25, n => Picture { country: n / 5, year: n % 5, title: n % 3 })
   _ = add(pictures.map(picture => picture.record()))
   reshuffle_some(each(0..4), :forwards, each(1..8))
@@ -222,29 +237,32 @@ test "a correction moves records to their own buckets at any point of a reshuffl
   var model = Set.of(pictures)
   expect_correction(Wanted { country: [0, 1] }, Settings { country: 3 }, edit model)
   expect_correction(Wanted { title: [2] }, Settings { year: 4, title: 4 }, edit model)
-  _ = Store.open("store", :reading).check()
+  _ = Store.open(folder, :reading).check()
   for year in 0..5 { expect_search(Wanted { year: [year] }, model) }
 }
 
 test "check finds a page that two chains share" {
   create_store()
-  var pages = page_file.PageFile.open("store", :writing)
+  folder = find_store()
+  var pages = page_file.PageFile.open(folder, :writing)
   pages.write(1, page.Page { next: 2, payload: bytes.encode(Catalog.parse(["a=3"], [])) })
   pages.commit()
   _ = take pages
-  expect Store.open("store", :reading).check() fails Damaged { what: "page 2 is in two chains" }
+  expect Store.open(folder, :reading).check() fails Damaged { what: "page 2 is in two chains" }
 }
 
 test "a catalog for another number of buckets is damaged" {
   chains.create("store", each(8, 10), bytes.encode(Catalog.parse(["a=3"], [])))
-  expect Store.open("store", :reading) fails Damaged { what: "the catalog can't be read" }
+  folder = find_store()
+  expect Store.open(folder, :reading) fails Damaged { what: "the catalog can't be read" }
 }
 
 test "each_record visits every record once" {
   create_store()
+  folder = find_store()
   records: List<Record> = List.filled_by(100, n => ["{n / 10}", "{n % 10}", ""])
   _ = add(records)
-  opened = Store.open("store", :reading)
+  opened = Store.open(folder, :reading)
   expect Set.of(records.map(record => opened.catalog.home_of(record))).size == 8
 
   var visited = List<Record>()

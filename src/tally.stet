@@ -9,6 +9,7 @@ import ./layout { Attribute, Known, Layout, one_value_each_is_one_way }
 import ./placement { Placement }
 import ./problem { Damaged }
 import ./query { Query }
+import ./store_folder { StoreFolder }
 
 pub const remembered_searches = 1000
 
@@ -133,20 +134,28 @@ pub fn Tally.habits(self) -> List<Habit> {
     .sorted_by(habit => (-habit.tally.searches.size, habit.named[..], habit.has_several_values))
 }
 
-pub fn load(folder: Path, attribute_count: Size) -> Tally {
-  saved = io.read("{folder}/tally") catch io.Error { reason: :missing, .. } { return Tally {} }
+pub fn load(folder: StoreFolder, attribute_count: Size) -> Tally {
+  saved = folder.files.read("tally") catch io.Error { reason: :missing, .. } {
+    folder.confirm()  // It may have been removed with its store.
+    return Tally {}
+  }
+
   decode(saved, attribute_count)
 }
 
 // A search that names no attribute reads every bucket whatever the layout, so it isn't recorded,
 // and doesn't push out one that matters.
-pub fn save_search(folder: Path, attribute_count: Size, search: Search) {
+pub fn save_search(folder: StoreFolder, attribute_count: Size, search: Search) {
   if search.named.is_empty() { return }
-  io.update("{folder}/tally", contents => {
-    var tally = if contents is some(saved) { decode(saved, attribute_count) } else { Tally {} }
-    tally.record(search)
-    with_checksum(bytes.encode(tally))
-  })
+
+  // Searches share their turn at the store, so they take turns here.
+  folder.files.make_folders(".tallying", durable: false)
+  _tallying = folder.files.subfolder(".tallying").lock()
+  var tally = load(folder, attribute_count)
+  tally.record(search)
+  saved = with_checksum(bytes.encode(tally))
+  folder.confirm()
+  folder.files.save("tally", saved)
 }
 
 fn decode(saved: [u8], attribute_count: Size) -> Tally {

@@ -5,10 +5,11 @@ import ./placement { Reshuffle }
 import ./planner { Census }
 import ./report
 import ./store { Store }
+import ./store_folder { StoreFolder }
 import ./tally
 
 // Stops early, perhaps halfway through a reshuffle, once it has done `max_groups` groups.
-pub fn tune(folder: Path, pairs_per_group: Int, max_groups: Int?) {
+pub fn tune(folder: StoreFolder, pairs_per_group: Int, max_groups: Int?) {
   var groups_done = 0, census: Census? = none
   while groups_done != max_groups {
     opened = Store.open(folder, :writing)
@@ -30,7 +31,7 @@ pub fn tune(folder: Path, pairs_per_group: Int, max_groups: Int?) {
 
 // Deals a group whichever way suits the searches that are recorded now. If that undoes the last of
 // the reshuffle, it returns the line that says so.
-fn deal_group(take opened: Store, folder: Path, under_way: Reshuffle, pairs: Int) -> Text? {
+fn deal_group(take opened: Store, folder: StoreFolder, under_way: Reshuffle, pairs: Int) -> Text? {
   catalog = copy opened.catalog
   searches = tally.load(folder, catalog.attribute_count())
   direction = planner.direction(catalog.placement.layout, under_way, searches)
@@ -41,7 +42,7 @@ fn deal_group(take opened: Store, folder: Path, under_way: Reshuffle, pairs: Int
 
 data Decision { has_started: Bool, explanation: Text }
 
-fn start_best_handover(take opened: Store, folder: Path, census: Census) -> Decision {
+fn start_best_handover(take opened: Store, folder: StoreFolder, census: Census) -> Decision {
   catalog = copy opened.catalog
   searches = tally.load(folder, catalog.attribute_count())
   handover = planner.best_handover(catalog.placement.layout, searches, census)
@@ -51,7 +52,7 @@ fn start_best_handover(take opened: Store, folder: Path, census: Census) -> Deci
   Decision { has_started: true, explanation: report.handover(catalog, searches, handover) }
 }
 
-fn take_census(folder: Path) -> Census {
+fn take_census(folder: StoreFolder) -> Census {
   claim before Store.open(_, access) { access is :reading }
 
   opened = Store.open(folder, :reading)
