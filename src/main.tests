@@ -990,3 +990,37 @@ test "tune stops if another store's files are moved into its folder" with scenar
     expect state_of("s") == state_of("new_twin")
   })
 }
+
+const near_duplicates = """
+  photographer,country,year,title
+  Abbott,USA,1932,Untitled
+  Abbott,USA,1935,Untitled
+  Keita,Mali,1956,Two women
+  Keyta,Mali,1956,Two women
+  Sidibe,Mali,1962,Look at me
+  Sidibe,Mali,1963,Christmas Eve
+  Unknown,country,year,title
+
+  """
+
+fn would_lose(records: Str) -> CommandResult {
+  refusal("that would lose {records}, by making some equal. Use remove for a true duplicate")
+}
+
+test "a correction that would make records equal is refused, picked or not" with scenarios {
+  scenarios.run(main, autostart: false, () => {
+    _ = output_of("create p photographer=2 country=2 year=2 --field title")
+    expect output_of("add p", near_duplicates) == "added 7 records\n"
+    before = read_file_bytes("p/pages")
+    expect run_command("correct p country=USA country=Mali --set year=1963 --set title=Untitled")
+      == would_lose("2 records")
+    expect run_command("correct p photographer=Keyta --set photographer=Keita")
+      == would_lose("1 record")
+    expect read_file_bytes("p/pages") == before
+
+    expect output_of("correct p photographer=Sidibe photographer=Abbott --set title=Untitled")
+      == "corrected 2 records\n"
+    expect output_of("search p")
+      == near_duplicates.replace("Look at me", "Untitled").replace("Christmas Eve", "Untitled")
+  })
+}
