@@ -347,6 +347,9 @@ pub fn Store.correct(take self, query: Query, correction: Correction) -> Size {
     }
   }
 
+  // No record is lost by becoming equal to another, picked or not.
+  claim before Store.commit(after) { after.catalog.record_count == old @catalog.record_count }
+
   claim before Store.commit(after) {
     after.catalog.columns == old @catalog.columns
       and after.catalog.placement == old @catalog.placement

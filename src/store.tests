@@ -1,5 +1,6 @@
 import system { FakeDisk }
 import ./page
+import ./problem { Refused }
 
 with Fs, Disk, FileInfo, FileControl = FakeDisk.new()
 
@@ -152,13 +153,28 @@ fn Settings.given_to(self, picture: Picture) -> Picture {
   }
 }
 
+fn would_lose(records: Size) -> Text {
+  "that would lose {records.with_noun("record", "records")}, by making some equal. "
+    + "Use remove for a true duplicate"
+}
+
 fn expect_correction(wanted: Wanted, settings: Settings, edit model: Set<Picture>) {
   folder = find_store()
-  expect Store.open(folder, :writing).correct(wanted.query(), settings.correction())
-    == model.count(picture => wanted.covers(picture) and settings.given_to(picture) != picture)
-  model = Set.of(model.map(picture => {
+  before = copy Fs.files
+  corrected = Set.of(model.map(picture => {
     if wanted.covers(picture) { settings.given_to(picture) } else { picture }
   }))
+
+  if corrected.size < model.size {
+    why = would_lose(model.size - corrected.size)
+    expect Store.open(folder, :writing)
+      .correct(wanted.query(), settings.correction()) fails Refused { why }
+    expect Fs.files == before
+  } else {
+    expect Store.open(folder, :writing).correct(wanted.query(), settings.correction())
+      == model.count(picture => wanted.covers(picture) and settings.given_to(picture) != picture)
+    model = corrected
+  }
 }
 
 fn reshuffle_some(slot: Slot, direction: Direction, pairs: Size) {
@@ -237,6 +253,14 @@ test "a correction moves records to their own buckets at any point of a reshuffl
   var model = Set.of(pictures)
   expect_correction(Wanted { country: [0, 1] }, Settings { country: 3 }, edit model)
   expect_correction(Wanted { title: [2] }, Settings { year: 4, title: 4 }, edit model)
+  expect model == Set.of(pictures)  // Both of those would lose some.
+  expect_correction(Wanted { year: [2] }, Settings { year: 4, title: 4 }, edit model)
+  expect_correction(
+    Wanted { country: [1, 2], title: [0, 1, 2] },
+    Settings { country: 3 },
+    edit model,
+  )
+  expect model.count(picture => picture.country == 3) == 13
   _ = Store.open(folder, :reading).check()
   for year in 0..5 { expect_search(Wanted { year: [year] }, model) }
 }
