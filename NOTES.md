@@ -1,10 +1,7 @@
 # Notes
 
 ## Open questions about the spec
-- What if a correction makes a record equal to another, picked or not? The ticket doesn't say. A
-  record is its values, so they become one, as they would by a `remove` and an `add`, and each
-  picked one that changed is counted. So setting the only column that tells two pictures apart
-  leaves one record, with no warning. Should that be reported, or refused?
+None.
 
 ## Rules that must always hold
 1. A search returns every record that matches, once, and no other, even halfway through a reshuffle
@@ -23,7 +20,7 @@
    groups of a reshuffle. A search waits for one writer's turn at most, however many are waiting.
 8. A correction changes only the columns that it sets, and only in the records that it picks, by the
    values that they had before.
-9. A refused correction changes nothing.
+9. A correction never changes the number of records. One that's refused changes nothing.
 10. A command keeps to one store from start to end, or stops with exit code 2. Swapping a store's
     folder never damages either store.
 

@@ -59,8 +59,8 @@ values for a column. Without `--span`, `year=1950..1959` asks for that very text
 several values is tallied as one, and costs the buckets that those values would read.
 
 A correction picks records by the values that they had before. A new value is all that follows the
-first `=`, and may be empty. Records that end up equal in every column become one, so take care when
-you set the column that tells them apart.
+first `=`, and may be empty. A correction that would make a record equal to another, picked or not,
+is refused, and says how many records that would lose. A true duplicate can go by `remove`.
 
 It exits with 1 if the disk fails, 2 for a mistake in the command or its input, and 3 if the store
 is damaged. A closed pipe, as after `| head`, ends it quietly with 141. Commands may run at the same
@@ -95,9 +95,8 @@ each record starts out once in its own bucket and in no other, every change keep
 - An add keeps the old records and stores the new ones.
 - A remove takes out the matches, and nothing else.
 - A correction changes only the records that it picks, and gives them the new values with their
-  other columns as they were. Records that end up equal become one.
-- A correction that's refused for its terms, spans or values commits nothing, and no correction is
-  recorded as a search.
+  other columns as they were. It leaves the store's count of records as it was.
+- A correction that's refused commits nothing, and no correction is recorded as a search.
 - Starting a reshuffle, or dealing a group of pairs either way, keeps the same records.
 - Only an add, a remove, a correction or a reshuffle can change the buckets, and none succeeds
   without its commit. A bucket is saved as bytes that decode to the same records.

@@ -806,9 +806,10 @@ test "a damaged tally doesn't stop a correction" with scenarios {
 
 test "whatever fails, a correction moves every record or none, even halfway" with scenarios {
   with_stopped_reshuffle(() => {
-    // Two titles this long need an overflow page.
-    settings = "--set orientation=round --set title={"x".repeat(2100)}"
-    check_all_or_nothing("correct p --span year=1955..1959 {settings}", reads: [
+    // A title this long needs an overflow page.
+    settings = "--set orientation=round --set title={"x".repeat(4100)}"
+    picks = "orientation=portrait orientation=landscape --span year=1954..1959"
+    check_all_or_nothing("correct p {picks} {settings}", reads: [
       "search p",
       "search p orientation=round",
       "check p",

@@ -6,7 +6,7 @@ import ./correction { Correction }
 import ./layout { Bucket, Layout, Slot }
 import ./page_file { Access }
 import ./placement { Direction, a_step_stays_in_its_pair }
-import ./problem { Damaged }
+import ./problem { Damaged, Refused }
 import ./query { Query, Record }
 import ./store_folder { StoreFolder }
 
@@ -323,7 +323,7 @@ fn Store.deduct(edit self, records_gone: Size) {
 }
 
 // Corrects the matching records, and returns how many of them changed. One may then belong in
-// another bucket, or be equal to another record, so they're all taken out and then inserted.
+// another bucket, so they're all taken out and then inserted. It's refused unless all go back in.
 pub fn Store.correct(take self, query: Query, correction: Correction) -> Size {
   require query.values.size == @catalog.columns.size
   require correction.values.size == @catalog.columns.size
@@ -368,7 +368,14 @@ pub fn Store.correct(take self, query: Query, correction: Correction) -> Size {
     records.has(record) == any picked in mistaken { correction.turns(picked, record) }
   }
 
-  _ = @insert(records)
+  lost = changed - @insert(records)
+  if lost > 0 {
+    fail Refused {
+      why: "that would lose {lost.with_noun("record", "records")}, by making some equal. "
+        + "Use remove for a true duplicate",
+    }
+  }
+
   @commit()
   changed
 }

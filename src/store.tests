@@ -1,6 +1,5 @@
 import system { FakeDisk }
 import ./page
-import ./problem { Refused }
 
 with Fs, Disk, FileInfo, FileControl = FakeDisk.new()
 
@@ -72,14 +71,15 @@ test "a record whose attribute is corrected is found by its new value" {
   _ = Store.open(folder, :reading).check()
 }
 
-test "records that a correction makes equal become one, and each that changed is counted" {
+test "records that a correction would make equal are kept as they are" {
   create_store()
   folder = find_store()
   _ = add([["Peru", "1971", "Lima"], ["Peru", "1917", "Lima"], ["Peru", "971", "Lima"]])
   terms: List<Text> = if each(true, false) { ["title=Lima"] } else { ["year=1917", "year=971"] }
-  expect correct(terms, ["year=1971"]) == 2
-  expect search([]).records == [["Peru", "1971", "Lima"]]
-  expect Store.open(folder, :reading).check() == 1
+  before = search([])
+  expect correct(terms, ["year=1971"]) fails Refused { why: would_lose(2) }
+  expect search([]) == before
+  _ = Store.open(folder, :reading).check()
 }
 
 test "check finds a record that's lost, doubled or in the wrong bucket" {

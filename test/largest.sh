@@ -36,12 +36,15 @@ grep -q '^found 800,000 records' err
 "$PROGRAM" remove s --span year=1501..2000 | grep -qx 'removed 800,000 records'
 "$PROGRAM" check s | grep -q '^sound: 192,000 records'
 
-# Correct a million records: move them all, crowd them into one bucket, and then make them equal.
+# Correct a million records: move them all, crowd them into one bucket, and try to make them equal.
 "$PROGRAM" add s pictures.csv | grep -q '^added 808,000 records'
 all="--span year=1900..2024"
 "$PROGRAM" correct s $all --set year=2000 | grep -qx 'corrected 992,000 records'
 "$PROGRAM" correct s $all --set photographer= --set country= | grep -qx 'corrected 1,000,000 records'
 "$PROGRAM" correct s 'title=Picture 7' --set title=Seven | grep -qx 'corrected 1 record'
 "$PROGRAM" check s | grep -qx 'sound: 1,000,000 records, and 1000000 in the fullest bucket'
-"$PROGRAM" correct s $all --set title=Seven | grep -qx 'corrected 999,999 records'
-"$PROGRAM" check s | grep -qx 'sound: 1 record, and 1 in the fullest bucket'
+code=0
+"$PROGRAM" correct s $all --set title=Seven 2> err || code=$?
+test "$code" -eq 2
+grep -q 'would lose 999,999 records' err
+"$PROGRAM" check s | grep -qx 'sound: 1,000,000 records, and 1000000 in the fullest bucket'
