@@ -1025,3 +1025,50 @@ test "a correction that would make records equal is refused, picked or not" with
       == near_duplicates.replace("Look at me", "Untitled").replace("Christmas Eve", "Untitled")
   })
 }
+
+// Returns the files of the store s, to show that a command leaves them alone.
+fn files_of_s() -> List<List<u8>?> {
+  ["pages", "journal", "tally"].map(name => read_file_bytes("s/{name}"))
+}
+
+// Kills a command just before one of its file operations, each in turn.
+fn kill_during(command: Str) {
+  _ = interrupted(100, () => run_command(command), () => scenarios.kill())
+}
+
+fn foreign_journal() -> CommandResult {
+  CommandResult {
+    exit_code: 3,
+    stderr: "attrhash: the store is damaged: the file journal was written for another store, or "
+      + "another state of this one. If you restored a backup, removing the journal gives back what "
+      + "was restored\n",
+  }
+}
+
+test "a backup that's restored over a killed correction isn't mixed with it" with scenarios {
+  with_store(() => {
+    backup = read_file_bytes("s/pages") else panic("the store was made")
+    restored = state_of("s")
+    _ = output_of("add s more.csv")
+    kill_during("correct s country=Mexico --set title=Fixed")
+    if read_file_bytes("s/journal") is none { return }
+
+    write_file("s/pages", backup)
+    before = files_of_s()
+    for command in [
+      "search s",
+      "search s year=1956",
+      "add s more.csv",
+      "remove s year=1956",
+      "correct s year=1956 --set year=1957",
+      "status s",
+      "tune s",
+      "check s",
+    ] {
+      expect run_command(command) == foreign_journal() and files_of_s() == before
+    }
+
+    scenarios.remove_file("s/journal")
+    expect state_of("s") == restored
+  })
+}
