@@ -1,3 +1,4 @@
+import io
 import system { FakeDisk }
 
 with Fs, Disk, FileInfo, FileControl = FakeDisk.new()
@@ -70,4 +71,77 @@ test "check finds a page that's shared or lost, and a chain that doesn't end" {
   chains.pages.write(1, Page {})
   chains.pages.write(2, Page {})
   expect chains.check() fails Damaged { what: "page 3 is in no chain" }
+}
+
+type Change = List<(FewChains, Length, u8)> where 1 <= it.size <= 3
+type History = List<Change> where it.size <= 3
+data Backup { pages: List<u8>, contents: List<List<u8>> }
+
+fn commit(change: Change) {
+  folder = find_store()
+  var chains = Chains.open(folder, :writing)
+  for (chain, length, seed) in change { chains.write(chain, pattern(length, seed)) }
+  chains.commit()
+}
+
+fn contents(access: Access = :reading) -> List<List<u8>> {
+  folder = find_store()
+  chains = Chains.open(folder, access)
+  chains.check()
+  List.filled_by(3, chain => chains.read(u32(chain)))
+}
+
+fn back_up() -> Backup {
+  Backup { pages: io.read("store/pages"), contents: contents() }
+}
+
+// Makes a new store, and returns a backup of each state that it passes through.
+fn live_through(history: History) -> List<Backup> {
+  io.remove_tree("store")
+  create("store", 3, [])
+  var backups: List<Backup> = [back_up()]
+  for change in history {
+    commit(change)
+    backups.push(back_up())
+  }
+
+  backups
+}
+
+// Stops a commit with its journal saved. Returns the contents that it was heading for.
+fn leave_journal(change: Change) -> List<List<u8>> {
+  before = io.read("store/pages")
+  for changes_allowed in 0..100 {
+    Fs.failing_changes = [changes_allowed]
+    commit(change) catch _ {}
+    Fs.failing_changes = []
+    if io.exists("store/journal") { return contents() }
+    io.save("store/pages", before)
+  }
+
+  panic("some failure leaves a journal")
+}
+
+test "a journal is refused beside any backup, unless it finishes its own change there" (
+  elsewhere: History,
+  history: History,
+  change: Change,
+) {
+  others = live_through(elsewhere)
+  own = live_through(history)
+  changed = leave_journal(change)
+  journal = io.read("store/journal")
+  for at, backup in (others + own) {
+    io.save("store/pages", backup.pages)
+    io.save("store/journal", journal)
+    for access in Access.all {
+      before = copy Fs.files
+      found = contents(access) catch Damaged(damage) {
+        expect damage.what.contains("removing the journal") and Fs.files == before
+        continue
+      }
+
+      expect at == others.size + own.size - 1 and found == changed
+    }
+  }
 }
