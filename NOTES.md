@@ -1,7 +1,10 @@
 # Notes
 
 ## Open questions about the spec
-None.
+- What if a backup is restored over a journal that an earlier build left? Such a journal has to be
+  recovered, and doesn't say which state it's for. It's refused if this build wrote the pages, or if
+  the store that it makes fails `check`. So until a writer comes, each command first reads that whole
+  store, apart from the reads of rule 2. A mix of two early states that passes `check` isn't noticed.
 
 ## Rules that must always hold
 1. A search returns every record that matches, once, and no other, even halfway through a reshuffle
@@ -23,6 +26,7 @@ None.
 9. A correction never changes the number of records. One that's refused changes nothing.
 10. A command keeps to one store from start to end, or stops with exit code 2. Swapping a store's
     folder never damages either store.
+11. A restored backup never answers with a mix of two states.
 
 ## Other rules that a user would notice
 - An attribute never loses its last bit, even if nobody searches by it.
@@ -36,6 +40,8 @@ None.
 - A command's store is the one that STORE named as it started, even for an `add` that's still waiting
   for its input. STORE may be a link, but the files in it may not.
 - An earlier build needn't read what this one writes.
+- A backup from just before a killed change is refused like any other if that change made the file
+  grow, or was the first to a store from an earlier build.
 - A record is its values: one that's equal in every column to a stored one is skipped. So give
   pictures a field, such as a file name, that tells them apart.
 - Values match byte for byte, with no trimming or change of case. `NAME=` matches an empty value.

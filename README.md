@@ -74,19 +74,39 @@ keeps 4 bytes for each value of a search with several, so 1,000 searches of 500 
 attributes make it 8 MB. Each search then takes about 20 ms longer, and `tune` can keep others
 waiting for seconds as it chooses a move.
 
+## Backing up and restoring
+Copy the whole folder, with any `journal` in it, while no command is writing to it. A folder that's
+copied during an `add`, `remove`, `correct` or `tune` can be damaged, and searches may not notice, so
+check the copy:
+
+    cp -r pictures backup && ./attrhash check backup
+
+To restore, make a new folder from the backup, and swap it in. That's safe while commands run: each
+keeps to the store that it started with, or exits with 2 and says that it was replaced.
+
+    cp -r backup restored && mv pictures old && mv restored pictures
+
+Don't copy over a store that's in use. If you copy over one where a killed command left a `journal`,
+every command exits with 3 and changes nothing, and removing that file gives back what you restored.
+Only a backup from just before the killed change may get that change instead, whole. Remove a journal
+at no other time, since it has the rest of a change that's half written.
+
+A store that's in use can be saved with `search pictures > pictures.csv`, and loaded into a new one
+with `add`.
+
 ## How it works
 Bit n of an address is bit n of its owner's hash (src/layout.stet). When a bit changes hands, a
 record can only move between the two buckets that differ in that bit. So a reshuffle deals such
 pairs again in order, and a search uses the new layout for the pairs that are done and the old one
 for the rest (src/placement.stet). Before each group, `tune` looks at the tally again, and if the new
 layout no longer saves reads, it deals the latest pairs back. A group's pages and the count of pairs
-done are saved together in a journal before they're written in place (src/page_file.stet).
+done are saved together in a journal before they're written in place (src/page_file.stet). Each
+commit gives the file's header a new random stamp, by which a journal knows its own file.
 
 ## What's proved
 The proofs say what the store does if it succeeds, and not that it will. It's only tested that each
 command asks the store for the right change, and prints its answer. Nothing here holds if a store's
-folder or files are replaced while a command runs, or a backup is copied over a store that still has
-a file `journal` from a killed one.
+files are written over while a command runs.
 
 **Records.** These assume that a bucket reads back as it was last written, which is only tested. If
 each record starts out once in its own bucket and in no other, every change keeps it so, and:
@@ -145,6 +165,9 @@ after a kill, are only tested.
 - That commands which run at the same time don't disturb each other, that a search waits for one
   writer's turn at most, that searches can't keep a writer out, and that a slow reader of `search`,
   `status` or `tune` holds up no writer.
+- That a command keeps to one store when its folder is swapped or removed, at any file operation.
+  It's proved that it looks the store up once at most.
+- That a journal is refused beside another store's pages, or another state's.
 - That damage to a page, the journal or the tally is reported, by `check` too.
 - That the tally's file keeps the latest 1,000 searches, and doesn't change during a writer's turn,
   and that one from before there were several values reads as it did.

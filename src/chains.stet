@@ -10,8 +10,14 @@ import ./store_folder { StoreFolder }
 
 pub type Chain = u32
 
-data Header { chain_count: Chain, page_count: PageNumber, first_free: PageNumber = end_of_chain }
-  where chain_count < page_count
+const stamp_size = 16
+
+data Header {
+  chain_count: Chain,
+  page_count: PageNumber,
+  first_free: PageNumber = end_of_chain,
+  stamp: List<u8> = [],  // Random, and new in each commit. Earlier builds wrote none.
+} where chain_count < page_count
 
 Header is Bytes { is_saved = true }
 
@@ -25,7 +31,12 @@ pub fn create(folder: Path, chain_count: Chain, first: [u8]) {
 
   var numbers: List<PageNumber> = [first_page(0)]
   for extra in 1..pages_for(first) { numbers.push(chain_count + u32(extra)) }
-  header = Header { chain_count, page_count: chain_count + u32(numbers.size) }
+  header = Header {
+    chain_count,
+    page_count: chain_count + u32(numbers.size),
+    stamp: Random.bytes(stamp_size),
+  }
+
   encoded = bytes.encode(header)
 
   page_file.create(folder, header.page_count, number => {
@@ -35,13 +46,32 @@ pub fn create(folder: Path, chain_count: Chain, first: [u8]) {
   })
 }
 
+// Changes nothing, so a writer has to call `recover` before it writes.
 pub fn Chains.open(folder: StoreFolder, access: Access) -> Chains {
   pages = PageFile.open(folder, access)
   var encoded = List<u8>()
   _ = pages.read(0, edit encoded)
   header = bytes.try_decode<Header>(encoded) else fail Damaged { what: "the header can't be read" }
-  if access is :writing { pages.trim(header.page_count) }
+
+  // An earlier build's journal can't be for a file that this one has stamped.
+  if pages.is_in_doubt and is_stamped(pages) { fail page_file.foreign_journal() }
   Chains { pages, header }
+}
+
+fn is_stamped(pages: PageFile) -> Bool {
+  pages.image_in_file(0) is some(image)
+    and Page.read(0, image) is some(first)
+    and bytes.try_decode<Header>(first.payload) is some(header)
+    and not header.stamp.is_empty()
+}
+
+// Whether it reads through a journal that may be another file's.
+pub fn Chains.is_in_doubt(self) -> Bool { @pages.is_in_doubt }
+
+// Finishes or clears away what an earlier run's commit left.
+pub fn Chains.recover(edit self) {
+  @pages.recover()
+  @pages.trim(@header.page_count)
 }
 
 pub fn Chains.count(self) -> Chain { @header.chain_count }
@@ -74,8 +104,18 @@ pub fn Chains.write(edit self, chain: Chain, contents: [u8]) {
 
 // Makes all the writes durable together, and gives up the lock.
 pub fn Chains.commit(take self) {
+  had_no_stamp = @header.stamp.is_empty()
+  @header.stamp = Random.bytes(stamp_size)
+
+  // A header with no stamp doesn't tell the file from its backups. An added page does, for as long
+  // as the journal needs it.
+  if had_no_stamp {
+    @pages.write(@header.page_count, Page { payload: @header.stamp })
+  }
+
   @pages.write(0, Page { payload: bytes.encode(@header) })
   @pages.commit()
+  if had_no_stamp { @pages.trim(@header.page_count) }
 }
 
 // Fails unless each page after the header is in exactly one chain, or else is free.

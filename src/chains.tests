@@ -80,13 +80,15 @@ data Backup { pages: List<u8>, contents: List<List<u8>> }
 fn commit(change: Change) {
   folder = find_store()
   var chains = Chains.open(folder, :writing)
+  chains.recover()
   for (chain, length, seed) in change { chains.write(chain, pattern(length, seed)) }
   chains.commit()
 }
 
 fn contents(access: Access = :reading) -> List<List<u8>> {
   folder = find_store()
-  chains = Chains.open(folder, access)
+  var chains = Chains.open(folder, access)
+  if access is :writing { chains.recover() }
   chains.check()
   List.filled_by(3, chain => chains.read(u32(chain)))
 }
@@ -95,13 +97,23 @@ fn back_up() -> Backup {
   Backup { pages: io.read("store/pages"), contents: contents() }
 }
 
-// Makes a new store, and returns a backup of each state that it passes through.
-fn live_through(history: History) -> List<Backup> {
+// Leaves the header as an earlier build would have written it.
+fn remove_stamp() {
+  folder = find_store()
+  header = Header { ..Chains.open(folder, :reading).header, stamp: [] }
+  io.open_to_write("store/pages").write_at(0, Page { payload: bytes.encode(header) }.image(0))
+}
+
+// Makes a new store, and returns a backup of each state that it passes through. An earlier build
+// writes the first `early_states` of those.
+fn live_through(history: History, early_states: Int) -> List<Backup> {
   io.remove_tree("store")
   create("store", 3, [])
+  if early_states > 0 { remove_stamp() }
   var backups: List<Backup> = [back_up()]
   for change in history {
     commit(change)
+    if early_states > backups.size { remove_stamp() }
     backups.push(back_up())
   }
 
@@ -127,8 +139,9 @@ test "a journal is refused beside any backup, unless it finishes its own change 
   history: History,
   change: Change,
 ) {
-  others = live_through(elsewhere)
-  own = live_through(history)
+  early_states = each(0, 2, 4)
+  others = live_through(elsewhere, early_states)
+  own = live_through(history, early_states)
   changed = leave_journal(change)
   journal = io.read("store/journal")
   for at, backup in (others + own) {

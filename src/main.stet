@@ -57,6 +57,7 @@ claim never uses files except [
   page_file.create,
   page_file.open_locked,
   PageFile.commit,
+  PageFile.recover,
   PageFile.trim,
   tally.save_search,
 ]

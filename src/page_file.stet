@@ -2,9 +2,15 @@
 //
 // A commit saves the new pages in a journal, writes them in place, and then removes the journal.
 // Saving the journal is the moment at which the change happens. If a run finds one, a reader looks
-// at its pages in place of the file's, and a writer commits them again.
+// at its pages in place of the file's, and a writer writes them again.
+//
+// A journal only makes sense beside the file that it was written for, which a restored backup may
+// have replaced. So it has fingerprints of that file's page 0, which callers make different in each
+// commit, and of the pages that its commit added, which it has no copy of.
 import bytes { Bytes }
+import crc
 import io
+import xxh
 import ./page { Image, Page, PageNumber, Unpadded, padded, page_size }
 import ./problem { Damaged, Refused, refusing_wrong_path }
 import ./store_folder { StoreFolder }
@@ -13,11 +19,21 @@ pub type Access = reading | writing
 
 type Changes = Map<PageNumber, Unpadded>
 
-data Journal { pages: Changes }
+type Fingerprints = Map<PageNumber, u64>
+
+// Earlier builds saved no fingerprints. The checksum is theirs, since each page has its own.
+data Journal { pages: Changes, fingerprints: Fingerprints = Map(), checksum: u32 = 0 }
 Journal is Bytes { is_saved = true }
 
 // Holds a lock until it's dropped. Readers share theirs, and a writer is alone.
-pub type PageFile { folder: read StoreFolder, file: io.File, access: Access, changes: Changes }
+pub type PageFile {
+  folder: read StoreFolder,
+  file: io.File,
+  access: Access,
+  unfinished: Journal?,
+  pub readonly is_in_doubt: Bool,  // Whether there's a journal that may be another file's.
+  changes: Changes = Map(),
+}
 
 // Makes the file, in a folder that's new or has nothing in it. It appears whole or not at all.
 pub fn create(path: Path, count: PageNumber, image_of: fn(PageNumber) -> Image) {
@@ -32,12 +48,21 @@ pub fn create(path: Path, count: PageNumber, image_of: fn(PageNumber) -> Image) 
   files.save_with("pages", add => for number in 0..count { add(image_of(number)) })
 }
 
+// Changes nothing, so a writer has to call `recover` before it writes.
 pub fn PageFile.open(folder: StoreFolder, access: Access) -> PageFile {
   file = open_locked(folder.files, access)
-  var pages = PageFile { folder, file, access, changes: read_journal(folder.files) }
+  unfinished = read_journal(folder.files)
   folder.confirm()
-  if access is :writing { pages.commit() }
-  pages
+  fit = if unfinished is some(journal) { journal.fit(file) } else { Fit.sure }
+  if fit is :foreign { fail foreign_journal() }
+  PageFile { folder, file, access, unfinished, is_in_doubt: fit is :in_doubt }
+}
+
+// Finishes the commit that an earlier run left in a journal.
+pub fn PageFile.recover(edit self) {
+  require @access is :writing
+
+  if @unfinished.take() is some(journal) { overwrite(@folder.files, @file, journal) }
 }
 
 // A turn is a lock on the file of pages. Locks keep no queue, and a waiter only looks now and then,
@@ -82,25 +107,71 @@ fn open_alone(files: io.Folder) -> io.File {
   file
 }
 
-fn read_journal(files: io.Folder) -> Changes {
-  saved = files.read("journal") catch io.Error { reason: :missing, .. } { return Map() }
+fn read_journal(files: io.Folder) -> Journal? {
+  saved = files.read("journal") catch io.Error { reason: :missing, .. } { return none }
   if bytes.try_decode<Journal>(saved) is some(journal)
+      and journal.checksum == checksum_of(journal.fingerprints)
       and journal.pages.all(
         (number, saved_page) => Page.read(number, padded(saved_page)) is not none
       ) {
-    return journal.pages
+    return journal
   }
 
   fail Damaged { what: "the journal can't be read" }
 }
 
+type Fit = sure | in_doubt | foreign
+
+fn Journal.fit(self, file: io.File) -> Fit {
+  first = image_in(file, 0) else return :foreign
+
+  // A power cut may have torn page 0.
+  if @fingerprints.is_empty() or Page.read(0, first) is none { return :in_doubt }
+  if @pages.get(0) is some(written) and padded(written) == first { return :sure }
+  for number, expected in @fingerprints {
+    if image_in(file, number).map(image => fingerprint(image)) != expected { return :foreign }
+  }
+
+  :sure
+}
+
+pub fn foreign_journal(
+  how: Str = "was written for another store, or another state of this one",
+) -> Damaged {
+  Damaged {
+    what: "the file journal {how}. "
+      + "If you restored a backup, removing the journal gives back what was restored",
+  }
+}
+
+fn fingerprint(image: [u8]) -> u64 { xxh.xxh64(image) }
+
+fn checksum_of(fingerprints: Fingerprints) -> u32 {
+  var checksum: u32 = 0
+  for number, value in fingerprints {
+    checksum = crc.crc32(crc.crc32(checksum, number.le_bytes()), value.le_bytes())
+  }
+
+  checksum
+}
+
+// A page as the file has it, whatever a journal says. Returns none if it's past the end.
+pub fn PageFile.image_in_file(self, number: PageNumber) -> Image? { image_in(@file, number) }
+
+fn image_in(file: io.File, number: PageNumber) -> Image? {
+  try file.read_exact(offset_of(number), page_size)
+}
+
+fn missing(number: PageNumber) -> Damaged { Damaged { what: "page {number} is missing" } }
+
 // Appends a page's payload to `contents`, and returns the number of the next page in its chain.
 pub fn PageFile.read(self, number: PageNumber, edit contents: List<u8>) -> PageNumber {
   image: Image = if @changes.get(number) is some(changed) {
     padded(changed)
+  } else if @unfinished is some(journal) and journal.pages.get(number) is some(saved) {
+    padded(saved)
   } else {
-    @file.read_exact(offset_of(number), page_size)
-      else fail Damaged { what: "page {number} is missing" }
+    image_in(@file, number) else fail missing(number)
   }
 
   found = Page.read(number, image) else fail Damaged { what: "page {number} fails its checksum" }
@@ -110,7 +181,7 @@ pub fn PageFile.read(self, number: PageNumber, edit contents: List<u8>) -> PageN
 
 // The change stays in memory until `commit`.
 pub fn PageFile.write(edit self, number: PageNumber, contents: Page) {
-  require @access is :writing
+  require @access is :writing, @unfinished is none
 
   @changes[number] = contents.unpadded(number)
 }
@@ -143,17 +214,24 @@ pub fn PageFile.commit(edit self) {
 
   if @changes.is_empty() { return }
   var changes = replace(edit @changes, Map())
+  var fingerprints = Fingerprints()
+  fingerprints[0] = fingerprint(image_in(@file, 0) else fail missing(0))
 
   // Nothing leads to a page past the end yet, so those need no journal. Writing them first also
   // means that a disk with no room for them refuses the change before it has happened.
   end = @file.size()
   if changes.any((number, _) => offset_of(number) >= end) {
     extend(@file, end, changes)
+    for number, added in changes {
+      if offset_of(number) >= end { fingerprints[number] = fingerprint(padded(added)) }
+    }
+
     changes.retain((number, _) => offset_of(number) < end)
   }
 
   @folder.confirm()
-  overwrite(@folder.files, @file, Journal { pages: changes })
+  checksum = checksum_of(fingerprints)
+  overwrite(@folder.files, @file, Journal { pages: changes, fingerprints, checksum })
 }
 
 // Writes those of the pages that lie past the end of the file, and makes them durable.

@@ -21,8 +21,10 @@ fn change() {
 }
 
 fn text_of(number: PageNumber, access: Access = :reading) -> Text {
-  var contents = List<u8>()
-  _ = PageFile.open(find_store(), access).read(number, edit contents)
+  folder = find_store()
+  var pages = PageFile.open(folder, access), contents = List<u8>()
+  if access is :writing { pages.recover() }
+  _ = pages.read(number, edit contents)
   contents.utf8_lossy()
 }
 
@@ -79,10 +81,20 @@ test "a damaged journal is reported, and isn't written over the pages" {
 
 test "any flipped bit in a journal is noticed, and so is a journal that's cut short" {
   create_old()
+  fingerprints: Fingerprints = if each(true, false) {
+    Map.of_pairs([(0, 7), (3, 900)])
+  } else {
+    Map()
+  }
+
   saved = bytes.encode(Journal {
     pages: Map.of([u32(0), 2], number => (number, Page { payload: "new" }.unpadded(number))),
+    fingerprints,
+    checksum: checksum_of(fingerprints),
   })
 
+  Fs.files["store/journal"] = saved
+  expect read_journal(find_store().files) is not none
   for at in 0..saved.size {
     Fs.files["store/journal"] = saved[..at]
     expect read_journal(find_store().files) fails Damaged { .. }

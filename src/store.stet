@@ -4,7 +4,7 @@ import ./catalog { Catalog, no_match_is_missed }
 import ./chains { Chain, Chains }
 import ./correction { Correction }
 import ./layout { Bucket, Layout, Slot }
-import ./page_file { Access }
+import ./page_file { Access, foreign_journal }
 import ./placement { Direction, a_step_stays_in_its_pair }
 import ./problem { Damaged, Refused }
 import ./query { Query, Record }
@@ -64,7 +64,20 @@ pub fn create(folder: Path, catalog: Catalog) {
 }
 
 pub fn Store.open(folder: StoreFolder, access: Access) -> Store {
-  opened = Chains.open(folder, access)
+  var opened = Store.of(Chains.open(folder, access))
+
+  // Pages from two states seldom make a sound store.
+  if opened.chains.is_in_doubt() {
+    _ = opened.check() catch Damaged(damage) {
+      fail foreign_journal("doesn't fit the pages, since {damage.what}")
+    }
+  }
+
+  if access is :writing { opened.chains.recover() }
+  opened
+}
+
+fn Store.of(take opened: Chains) -> Store {
   if bytes.try_decode<Catalog>(opened.read(catalog_chain)) is some(found)
       and opened.count() == found.bucket_count() + 1 {
     return Store { chains: opened, catalog: found }
