@@ -1160,3 +1160,18 @@ test "a journal mends a header that a power cut tore" with scenarios {
     expect output_of("check s").starts_with("sound: 6 records")
   })
 }
+
+test "a repeated header keeps every row out, and other rows may have column names" with scenarios {
+  with_store(() => {
+    before = files_of_s()
+    joined = "{header}Abbott,USA,1932,Untitled\nChambi,Peru,1925,The giant\n"
+      + "{header}Keita,Mali,1956,Two women\n"
+    expect run_command("add s", input: joined) == refusal("line 4 repeats the header")
+    reordered = "\u{feff}{header}Parks,USA,1956,Store front\n"
+      + "\u{feff}title,year,photographer,country\nIguanas,1979,Iturbide,Mexico\n"
+    expect run_command("add s", input: reordered) == refusal("line 3 repeats the header")
+    expect files_of_s() == before
+
+    expect output_of("add s", "{header}Unknown,country,year,title\n") == "added 1 record\n"
+  })
+}
