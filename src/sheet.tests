@@ -25,3 +25,50 @@ test "input that doesn't fit the columns is refused" {
   ) fails Refused { .. }
   expect parse([0xff], columns) fails Refused { why: "the input isn't UTF-8" }
 }
+
+// A name can need quotes, span lines, or start with a byte-order mark of its own.
+const odd_columns: List<Text> = ["a", "b,\n\"b\"", "\u{feff}c"]
+const cells: List<Text> = odd_columns + ["\u{feff}a", "c", "x\n\u{feff}a"]
+
+type Cell = Int where 0 <= it < 6  // A position in `cells`.
+
+data Row { cells: [Cell; 3], has_mark: Bool, quotes_all: Bool, blank_line_first: Bool, crlf: Bool }
+
+fn Row.values(self) -> Record { @cells.map(cell => copy cells[cell]) }
+
+fn Row.is_header(self) -> Bool { @cells.sorted() == [0, 1, 2] }
+
+// Only a header gets a mark, since one before any other row is a part of its first value.
+fn Row.written(self) -> Text {
+  spelled = @values().map(value => {
+    needs_quotes = @quotes_all or value.has('\n') or value.starts_with("\u{feff}")
+    if needs_quotes { "\"{value.replace("\"", "\"\"")}\"" } else { copy value }
+  })
+
+  mark = if @has_mark and @is_header() { "\u{feff}" } else { "" }
+  "{mark}{spelled.join(",")}{if @crlf { "\r\n" } else { "\n" }}"
+}
+
+test "a row is refused just if it has each name once, however it's written" (rows: List<Row>) {
+  var input = text_of(odd_columns, []), first_repeat: Int? = none
+  for row in rows {
+    if row.blank_line_first { input.add("\n") }
+    if row.is_header() and first_repeat is none { first_repeat = input.count("\n") + 1 }
+    input.add(row.written())
+  }
+
+  if first_repeat is some(line) {
+    why = "line {line} repeats the header"
+    expect parse(input, odd_columns) fails Refused { why }
+  } else {
+    expect parse(input, odd_columns) == rows.map(row => row.values())
+  }
+}
+
+test "a header is refused in any order, with or without a mark and quotes" {
+  quote = each("", "\"")
+  names = each(["country", "title"], ["title", "country"]).map(name => "{quote}{name}{quote}")
+  input =
+    "country,title\n\"Peru\n\",Lima\n\n{each("", "\u{feff}")}{names.join(",")}{each("", "\r\n")}"
+  expect parse(input, columns) fails Refused { why: "line 5 repeats the header" }
+}
