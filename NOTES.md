@@ -59,6 +59,8 @@
 - A CSV that's missing or is a folder, or a STORE that's a plain file, exits with 2 and names the
   path. One that can't be read, as when access is denied, exits with 1.
 - One bad row keeps a whole `add` out.
+- A byte-order mark inside quotes is a part of a value, so it doesn't make a row a repeated header.
+  A correction may still give a record the header's values.
 - Removes and corrections aren't tallied, and nor are searches that name no attribute, since no
   layout helps those.
 - If the tally can't be saved, a search still answers and exits with 0, and says so on standard

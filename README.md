@@ -58,6 +58,11 @@ zero, and LOW is at most HIGH. Spans and terms can repeat, overlap and mix, up t
 values for a column. Without `--span`, `year=1950..1959` asks for that very text. A search with
 several values is tallied as one, and costs the buckets that those values would read.
 
+`add` refuses its whole input if a later row repeats the header, as when files are joined by `cat`.
+That's a row of just the column names, each once, in any order, with or without a byte-order mark
+before it. So a record with exactly those values can't be added. One that's already stored can still
+be found and removed, but a search's output that has it can't be added back.
+
 A correction picks records by the values that they had before. A new value is all that follows the
 first `=`, and may be empty. A correction that would make a record equal to another, picked or not,
 is refused, and says how many records that would lose. A true duplicate can go by `remove`.

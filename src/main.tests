@@ -1175,3 +1175,12 @@ test "a repeated header keeps every row out, and other rows may have column name
     expect output_of("add s", "{header}Unknown,country,year,title\n") == "added 1 record\n"
   })
 }
+
+test "a stored record that looks like the header can be found and removed" with scenarios {
+  with_store(() => {
+    _ = output_of("add s", "{header}Unknown,country,year,title\n")
+    _ = output_of("correct s photographer=Unknown --set photographer=photographer")
+    expect output_of("search s photographer=photographer") == header + header
+    expect output_of("remove s photographer=photographer") == "removed 1 record\n"
+  })
+}

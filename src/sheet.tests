@@ -7,7 +7,11 @@ test "columns may come in any order" {
 
 test "what's written reads back" (pairs: List<(Text, Text)>) {
   records: List<Record> = pairs.map(((country, title)) => [country, title])
-  expect parse(text_of(columns, records), columns) == records
+  if records.any(record => record.sorted() == columns) {
+    expect parse(text_of(columns, records), columns) fails Refused { .. }
+  } else {
+    expect parse(text_of(columns, records), columns) == records
+  }
 }
 
 test "a lone empty value isn't taken for a blank line" {
