@@ -24,16 +24,18 @@ claim before Placement.starting(placement, target, _) {
 
 // No pair that's dealt raises the reads to expect, for a tally that was loaded in the same turn.
 claim before Placement.advanced(placement, direction) {
-  (after Store.open returned _ { tally.load returned _ })
-    and last tally.load returned searches
-    and searches.weighted_reads(placement.advanced(direction)) <= searches.weighted_reads(placement)
+  (after Store.open returned _ { tally.reload returned _ })
+    and last tally.reload returned loaded
+    and loaded.tally.weighted_reads(placement.advanced(direction))
+      <= loaded.tally.weighted_reads(placement)
 }
 
 // A reshuffle goes on just when its layout is strictly better. On a tie, it goes back.
 claim before Placement.advanced(placement, direction) {
-  last tally.load returned searches
+  last tally.reload returned loaded
     and (direction is :forwards)
-      == (searches.reads(placement.destination(:forwards)) < searches.reads(placement.layout))
+      == (loaded.tally.reads(placement.destination(:forwards))
+        < loaded.tally.reads(placement.layout))
 }
 
 // Records only change by way of the methods that have claims about what they commit.

@@ -1184,3 +1184,27 @@ test "a stored record that looks like the header can be found and removed" with 
     expect output_of("remove s photographer=photographer") == "removed 1 record\n"
   })
 }
+
+test "a running tune heeds a tally that changes or is damaged between its groups" with scenarios {
+  with_stopped_reshuffle(() => {
+    by_year = read_file_bytes("p/tally") else panic("a search was recorded")
+    scenarios.remove_file("p/tally")
+    _ = output_of("search p orientation=square")
+    var changed = read_file_bytes("p/tally") else panic("a search was recorded")
+    is_damaged = each(false, true)
+    if is_damaged { changed[changed.size - 1] ^= 1 }
+    expect changed.size == by_year.size
+    write_file("p/tally", by_year)
+
+    // Its first group has judged the tally, and is held up as it saves its journal.
+    scenarios.set_disk_fault(:slow(2s))
+    tune = scenarios.start_command("tune p --pairs 1 --groups 2")
+    scenarios.wait(1s)
+    write_file("p/tally", changed)
+    scenarios.set_disk_fault(:ok)
+
+    expect tune.wait_for_exit(1m) == if is_damaged { 3 } else { 0 }
+    scenarios.remove_file("p/tally")
+    expect output_of("status p").contains("{if is_damaged { 6 } else { 5 }} of 8 pairs done")
+  })
+}

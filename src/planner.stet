@@ -105,6 +105,6 @@ pub fn best_handover(layout: Layout, tally: Tally, census: Census) -> Handover? 
 }
 
 // Which way a reshuffle that's under way should go now. The taker's values aren't judged again.
-pub fn direction(layout: Layout, under_way: Reshuffle, tally: Tally) -> Direction {
-  if tally.reads(under_way.target) < tally.reads(layout) { :forwards } else { :backwards }
+pub fn direction(layout: Layout, under_way: Reshuffle, reads: fn(Layout) -> Int) -> Direction {
+  if reads(under_way.target) < reads(layout) { :forwards } else { :backwards }
 }

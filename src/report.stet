@@ -19,7 +19,7 @@ pub fn status(catalog: Catalog, tally: Tally) -> List<Text> {
       "reshuffling to {shares(catalog, under_way.target)}: "
         + "{under_way.pairs_done} of {catalog.bucket_count() / 2} pairs done"
     )
-    lines.push(match planner.direction(placement.layout, under_way, tally) {
+    lines.push(match planner.direction(placement.layout, under_way, layout => tally.reads(layout)) {
       :forwards => "then {expected_reads(tally, Placement.settled(under_way.target))}"
       :backwards => "that no longer saves reads, so tune will undo it"
     })

@@ -15,6 +15,7 @@ pub const remembered_searches = 1000
 
 const marker = "tally\n"
 const checksum_size = 4
+const piece_size = 65_536
 
 pub type Named = List<Attribute>  // The attributes that one search named, in rising order.
 
@@ -134,13 +135,57 @@ pub fn Tally.habits(self) -> List<Habit> {
     .sorted_by(habit => (-habit.tally.searches.size, habit.named[..], habit.has_several_values))
 }
 
-pub fn load(folder: StoreFolder, attribute_count: Size) -> Tally {
-  saved = folder.files.read("tally") catch io.Error { reason: :missing, .. } {
-    folder.confirm()  // It may have been removed with its store.
-    return Tally {}
+// A tally, with the file that it came from and the reads that have been worked out for it.
+pub type Loaded {
+  saved: List<u8>? = none,
+  pub readonly tally: Tally = Tally {},
+  charges: List<(Layout, Int)> = [],
+}
+  claim every (layout, reads) in @charges { reads == @tally.reads(layout) }
+
+// As if there were no file.
+pub fn Loaded.new() -> Loaded { Loaded {} }
+
+pub fn Loaded.reads(edit self, layout: Layout) -> Int {
+  claim result == @tally.reads(layout) and identical(@tally, old @tally)
+
+  for (charged, reads) in @charges {
+    if charged == layout { return reads }
   }
 
-  decode(saved, attribute_count)
+  reads = @tally.reads(layout)
+  @charges.push((layout, reads))
+  reads
+}
+
+pub fn load(folder: StoreFolder, attribute_count: Size) -> Tally {
+  reload(folder, attribute_count, Loaded.new()).tally
+}
+
+// Decoding and charging a tally can take far longer than a group of a reshuffle, so it keeps
+// `earlier` if the file is the same. It compares every byte, as damage needn't change a size or
+// time.
+pub fn reload(folder: StoreFolder, attribute_count: Size, take earlier: Loaded) -> Loaded {
+  file = folder.files.open("tally") catch io.Error { reason: :missing, .. } {
+    folder.confirm()  // It may have been removed with its store.
+    return Loaded.new()
+  }
+
+  if earlier.saved is some(before) and has_just(file, before) { return earlier }
+  saved = file.read_all()
+  Loaded { tally: decode(saved, attribute_count), saved }
+}
+
+// Reading in pieces is quicker than making room for the whole file.
+fn has_just(file: io.File, expected: [u8]) -> Bool {
+  if file.size() != expected.size { return false }
+  var buffer = List.filled(min(expected.size, piece_size), u8(0))
+  for at in 0..expected.size by piece_size {
+    size = file.read_at(at, edit buffer)
+    if buffer[..size] != expected[at..].first_items(piece_size) { return false }
+  }
+
+  true
 }
 
 // A search that names no attribute reads every bucket whatever the layout, so it isn't recorded,

@@ -6,16 +6,18 @@ import ./planner { Census }
 import ./report
 import ./store { Store }
 import ./store_folder { StoreFolder }
-import ./tally
+import ./tally { Loaded }
 
 // Stops early, perhaps halfway through a reshuffle, once it has done `max_groups` groups.
 pub fn tune(folder: StoreFolder, pairs_per_group: Int, max_groups: Int?) {
-  var groups_done = 0, census: Census? = none
+  var groups_done = 0, census: Census? = none, searches = Loaded.new()
   while groups_done != max_groups {
     opened = Store.open(folder, :writing)
     reshuffle = copy opened.catalog.placement.reshuffle
     if reshuffle is some(under_way) {
-      if deal_group(opened, folder, under_way, pairs_per_group) is some(news) { print_line(news) }
+      searches = tally.reload(folder, opened.catalog.attribute_count(), searches)
+      news = deal_group(opened, edit searches, under_way, pairs_per_group)
+      if news is some(line) { print_line(line) }
       groups_done += 1
     } else if census is some(counted) {
       decision = start_best_handover(opened, folder, counted)
@@ -31,10 +33,15 @@ pub fn tune(folder: StoreFolder, pairs_per_group: Int, max_groups: Int?) {
 
 // Deals a group whichever way suits the searches that are recorded now. If that undoes the last of
 // the reshuffle, it returns the line that says so.
-fn deal_group(take opened: Store, folder: StoreFolder, under_way: Reshuffle, pairs: Int) -> Text? {
+fn deal_group(
+  take opened: Store,
+  edit searches: Loaded,
+  under_way: Reshuffle,
+  pairs: Int,
+) -> Text? {
   catalog = copy opened.catalog
-  searches = tally.load(folder, catalog.attribute_count())
-  direction = planner.direction(catalog.placement.layout, under_way, searches)
+  direction =
+    planner.direction(catalog.placement.layout, under_way, layout => searches.reads(layout))
   opened.reshuffle(direction, pairs)
   if direction is :forwards or under_way.pairs_done > pairs { return none }
   report.undone(catalog, under_way)
