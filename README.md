@@ -94,7 +94,8 @@ keeps to the store that it started with, or exits with 2 and says that it was re
 Don't copy over a store that's in use. If you copy over one where a killed command left a `journal`,
 every command exits with 3 and changes nothing, and removing that file gives back what you restored.
 Only a backup from just before the killed change may get that change instead, whole. Remove a journal
-at no other time, since it has the rest of a change that's half written.
+at no other time, since it has the rest of a change that's half written. One from an earlier build
+doesn't say which state it's for, so remove that yourself when you restore.
 
 A store that's in use can be saved with `search pictures > pictures.csv`, and loaded into a new one
 with `add`.
@@ -120,7 +121,8 @@ each record starts out once in its own bucket and in no other, every change keep
 - An add keeps the old records and stores the new ones.
 - A remove takes out the matches, and nothing else.
 - A correction changes only the records that it picks, and gives them the new values with their
-  other columns as they were. It leaves the store's count of records as it was.
+  other columns as they were. It never makes two records equal, picked or not, and leaves the count of
+  records as it was.
 - A correction that's refused commits nothing, and no correction is recorded as a search.
 - Starting a reshuffle, or dealing a group of pairs either way, keeps the same records.
 - Only an add, a remove, a correction or a reshuffle can change the buckets, and none succeeds
@@ -155,6 +157,8 @@ each record starts out once in its own bucket and in no other, every change keep
 - A search that answers is offered to the tally once, with the attributes that it named, and its
   values' hashes if it gave some attribute several. Recording one drops only the oldest, and only
   from a full tally.
+- `tune` only reuses a tally, and the reads that it worked out for it, if it has just compared the
+  file with the one that it decoded, and found every byte the same.
 - No tally is decoded unless its file ends with the checksum of all the rest.
 
 **The journal.** A commit that succeeds has written every page that it was given, and then synced
@@ -176,15 +180,17 @@ after a kill, are only tested.
 - That damage to a page, the journal or the tally is reported, by `check` too.
 - That the tally's file keeps the latest 1,000 searches, and doesn't change during a writer's turn,
   and that one from before there were several values reads as it did.
-- That a search's time doesn't grow with the combinations of its values.
+- That a search's time doesn't grow with the combinations of its values, and that spans in the tally
+  at most double a reshuffle's (slow/spans_in_tally.sh, which the gate doesn't run).
 - That a group deals as many pairs as it should, and that undoing comes to an end.
 - Which bits a taker can use: the census of its values, and the rule that half its groups must split.
 - Which of two moves that save the same is chosen.
 - That a remove or a correction with no term or span is refused, and so is a correction with no
   `--set`.
-- Reading the arguments, CSV in and out, the order of a search's answer, the counts of records, the
-  reports, the exit codes, that searches during a reshuffle read what's expected, and the reuse of
-  overflow pages.
+- That a correction which would lose no record isn't refused, and the count in a refusal.
+- Reading the arguments, CSV in and out, repeated headers, the order of a search's answer, the counts
+  of records, the reports, the exit codes, that searches during a reshuffle read what's expected, and
+  the reuse of overflow pages.
 
 Checked as it runs: the checksum of each page and of the tally when it's read, and each record's
 bucket when it's dealt.

@@ -185,9 +185,24 @@ fn Store.insert(edit self, take records: List<Record>) -> Size {
     }
   }
 
+  claim if succeeds {
+    result <= (old records).size and @catalog.record_count == old @catalog.record_count + result
+  }
+
+  // If all of them count as new, none was there already, and no two are equal.
+  claim every start: Buckets, record: Record {
+    if succeeds
+        and result == (old records).size
+        and reads_back(start)
+        and (old self).is_in_place(record, start) {
+      (old records).count_of(record) + Int((old self).has(record, start)) <= 1
+    }
+  }
+
   spec was = self
   arrivals = by_home(@catalog, records).into_list()
   spec groups = arrivals
+  prove groups.sum(group => group.1.size) == (old records).size
   prove every record: Record {
     if record.size == @catalog.columns.size {
       (old records).has(record) == any i in 0..groups.size { groups[i].1.has(record) }
@@ -204,6 +219,19 @@ fn Store.insert(edit self, take records: List<Record>) -> Size {
       }
     }
 
+    invariant @catalog.record_count == was.catalog.record_count
+    invariant added <= groups[..at].sum(group => group.1.size)
+    invariant every start: Buckets, record: Record {
+      every done in 0..at {
+        if added == groups[..at].sum(group => group.1.size)
+            and reads_back(start)
+            and was.is_in_place(record, start)
+            and groups[done].1.has(record) {
+          groups[done].1.count_of(record) == 1 and not was.has(record, start)
+        }
+      }
+    }
+
     var held = @read_bucket(bucket)
     size_before = held.size
     merge(edit held, arriving)
@@ -217,10 +245,21 @@ fn Store.insert(edit self, take records: List<Record>) -> Size {
 
 fn by_home(catalog: Catalog, take records: List<Record>) -> Map<Bucket, List<Record>> {
   claim are_grouped(old records, result, catalog)
+  claim result.values().sum(group => group.size) == (old records).size
+  claim every _, group in result {
+    every record in group { group.count_of(record) == (old records).count_of(record) }
+  }
 
   var groups = Map<Bucket, List<Record>>()
   for at, record in take records {
     invariant are_grouped((old records)[..at], groups, catalog)
+    invariant groups.values().sum(group => group.size) == at
+    invariant every member: Record {
+      if member.size == catalog.columns.size {
+        (groups.get(catalog.home_of(member)) else []).count_of(member)
+          == (old records)[..at].count_of(member)
+      }
+    }
 
     groups.get_or_insert(catalog.home_of(record), []).push(record)
   }
@@ -254,6 +293,14 @@ fn merge(edit held: List<Record>, take arriving: List<Record>) {
     held.count_of(record) == Int((old held).count_of(record) > 0 or (old arriving).has(record))
   }
 
+  spec offered = (old held).size + (old arriving).size
+  claim held.size <= offered
+  claim every record: Record {
+    if held.size == offered {
+      (old held).count_of(record) + (old arriving).count_of(record) <= 1
+    }
+  }
+
   held.append(arriving)
   held.sort()
   proof dedup_leaves_one_of_each(held)
@@ -266,6 +313,7 @@ proof fn dedup_leaves_one_of_each(sorted: [Record]) {
   }
 
   claim every record: Record { sorted.deduped().count_of(record) == Int(sorted.has(record)) }
+  claim sorted.deduped().size < sorted.size or sorted.deduped() == sorted
 
   if sorted.last() is some(last) {
     rest = sorted[..sorted.size - 1]
@@ -362,6 +410,18 @@ pub fn Store.correct(take self, query: Query, correction: Correction) -> Size {
 
   // No record is lost by becoming equal to another, picked or not.
   claim before Store.commit(after) { after.catalog.record_count == old @catalog.record_count }
+  claim before Store.commit(_) {
+    every start: Buckets, first: Record, second: Record, record: Record {
+      if reads_back(start)
+          and (old self).is_in_order(start)
+          and (old self).has(first, start)
+          and (old self).has(second, start)
+          and becomes(first, record, query, correction)
+          and becomes(second, record, query, correction) {
+        first == second
+      }
+    }
+  }
 
   claim before Store.commit(after) {
     after.catalog.columns == old @catalog.columns
@@ -381,6 +441,8 @@ pub fn Store.correct(take self, query: Query, correction: Correction) -> Size {
     records.has(record) == any picked in mistaken { correction.turns(picked, record) }
   }
 
+  spec rest = self
+  spec corrected = records
   lost = changed - @insert(records)
   if lost > 0 {
     fail Refused {
@@ -389,8 +451,71 @@ pub fn Store.correct(take self, query: Query, correction: Correction) -> Size {
     }
   }
 
+  prove every start: Buckets, record: Record {
+    if reads_back(start)
+        and (old self).is_in_order(start)
+        and record.size == @catalog.columns.size {
+      corrected.count_of(record) + Int(rest.has(record, start)) <= 1
+    }
+  }
+
+  prove every i in 0..corrected.size {
+    every j in 0..i {
+      if corrected[i] == corrected[j] { corrected.count_of(corrected[j]) >= 2 }
+    }
+  } by {
+    count_of_repeated(corrected, j, i)
+  }
+
+  prove every i in 0..mistaken.size {
+    every record: Record {
+      if correction.turns(mistaken[i], record) { corrected[i] == record }
+    }
+  }
+
+  // A record is either taken out and corrected, or stays as it is among the rest.
+  prove every start: Buckets, stored: Record, record: Record {
+    if reads_back(start)
+        and (old self).is_in_order(start)
+        and (old self).has(stored, start)
+        and becomes(stored, record, query, correction) {
+      if mistaken.has(stored) {
+        correction.turns(stored, record) and not rest.has(record, start)
+      } else {
+        stored == record and rest.has(record, start)
+      }
+    }
+  } by {
+    prove (old self).is_in_place(stored, start)
+    prove record.size == @catalog.columns.size
+    prove if mistaken.has(stored) { corrected.has(record) }
+    prove if mistaken.has(stored) { corrected.count_of(record) > 0 }
+    prove if not mistaken.has(stored) { stored == record }
+  }
+
+  prove every start: Buckets, first: Record, second: Record, record: Record {
+    if reads_back(start)
+        and (old self).is_in_order(start)
+        and mistaken.has(first)
+        and mistaken.has(second)
+        and correction.turns(first, record)
+        and correction.turns(second, record) {
+      first == second
+    }
+  } by {
+    spec i = mistaken.find(first) else 0
+    spec j = mistaken.find(second) else 0
+    prove corrected[i] == record and corrected[j] == record
+    prove corrected.count_of(record) <= 1
+    prove i == j
+  }
+
   @commit()
   changed
+}
+
+spec fn becomes(before: Record, after: Record, query: Query, correction: Correction) -> Bool {
+  if query.is_met_by(before) { correction.turns(before, after) } else { before == after }
 }
 
 // Takes out the matching records that a correction would change, and returns them.
@@ -398,6 +523,10 @@ fn Store.take_out_mistaken(edit self, query: Query, correction: Correction) -> L
   require query.values.size == @catalog.columns.size
   require correction.values.size == @catalog.columns.size
   claim @catalog.columns == old @catalog.columns and @catalog.placement == old @catalog.placement
+  claim if succeeds {
+    @catalog.record_count == old @catalog.record_count - result.size
+  }
+
   claim if succeeds {
     every record in result { record.size == @catalog.columns.size }
   }

@@ -166,6 +166,18 @@ pub fn load(folder: StoreFolder, attribute_count: Size) -> Tally {
 // `earlier` if the file is the same. It compares every byte, as damage needn't change a size or
 // time.
 pub fn reload(folder: StoreFolder, attribute_count: Size, take earlier: Loaded) -> Loaded {
+  // An earlier tally is only kept if the file still has the bytes that it came from.
+  claim if succeeds {
+    if result.saved is some(saved) {
+      (identical(result, old earlier) and has_just(_, saved) returned true)
+        or (io.File.read_all returned saved and any decode(from, _) returned decoded {
+          from == saved and identical(decoded, result.tally)
+        })
+    } else {
+      not io.Folder.open returned _ and result.tally.searches.is_empty()
+    }
+  }
+
   file = folder.files.open("tally") catch io.Error { reason: :missing, .. } {
     folder.confirm()  // It may have been removed with its store.
     return Loaded.new()
@@ -178,9 +190,20 @@ pub fn reload(folder: StoreFolder, attribute_count: Size, take earlier: Loaded) 
 
 // Reading in pieces is quicker than making room for the whole file.
 fn has_just(file: io.File, expected: [u8]) -> Bool {
+  claim never uses files except [files.read]
+  claim every contents: List<u8> {
+    if succeeds and result and io.holds(file.name, contents) { contents == expected }
+  }
+
   if file.size() != expected.size { return false }
   var buffer = List.filled(min(expected.size, piece_size), u8(0))
   for at in 0..expected.size by piece_size {
+    invariant every contents: List<u8> {
+      if io.holds(file.name, contents) {
+        contents.size == expected.size and contents.first_items(at) == expected.first_items(at)
+      }
+    }
+
     size = file.read_at(at, edit buffer)
     if buffer[..size] != expected[at..].first_items(piece_size) { return false }
   }
