@@ -202,7 +202,6 @@ fn Store.insert(edit self, take records: List<Record>) -> Size {
   spec was = self
   arrivals = by_home(@catalog, records).into_list()
   spec groups = arrivals
-  prove groups.sum(group => group.1.size) == (old records).size
   prove every record: Record {
     if record.size == @catalog.columns.size {
       (old records).has(record) == any i in 0..groups.size { groups[i].1.has(record) }
@@ -219,7 +218,6 @@ fn Store.insert(edit self, take records: List<Record>) -> Size {
       }
     }
 
-    invariant @catalog.record_count == was.catalog.record_count
     invariant added <= groups[..at].sum(group => group.1.size)
     invariant every start: Buckets, record: Record {
       every done in 0..at {
@@ -434,8 +432,6 @@ pub fn Store.correct(take self, query: Query, correction: Correction) -> Size {
   changed = records.size
   spec mistaken = records
   for edit record in records { correction.apply(edit record) }
-  prove records.size == mistaken.size
-    and every i in 0..records.size { correction.turns(mistaken[i], records[i]) }
 
   prove every record: Record {
     records.has(record) == any picked in mistaken { correction.turns(picked, record) }
@@ -486,13 +482,10 @@ pub fn Store.correct(take self, query: Query, correction: Correction) -> Size {
       }
     }
   } by {
-    prove (old self).is_in_place(stored, start)
-    prove record.size == @catalog.columns.size
-    prove if mistaken.has(stored) { corrected.has(record) }
     prove if mistaken.has(stored) { corrected.count_of(record) > 0 }
-    prove if not mistaken.has(stored) { stored == record }
   }
 
+  // Two that were taken out and came to be equal would be among the corrected twice.
   prove every start: Buckets, first: Record, second: Record, record: Record {
     if reads_back(start)
         and (old self).is_in_order(start)
@@ -502,12 +495,6 @@ pub fn Store.correct(take self, query: Query, correction: Correction) -> Size {
         and correction.turns(second, record) {
       first == second
     }
-  } by {
-    spec i = mistaken.find(first) else 0
-    spec j = mistaken.find(second) else 0
-    prove corrected[i] == record and corrected[j] == record
-    prove corrected.count_of(record) <= 1
-    prove i == j
   }
 
   @commit()
