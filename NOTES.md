@@ -3,8 +3,9 @@
 ## Open questions about the spec
 - What if a backup is restored over a journal that an earlier build left? Such a journal has to be
   recovered, and doesn't say which state it's for. It's refused if this build wrote the pages, or if
-  the store that it makes fails `check`. So until a writer comes, each command first reads that whole
-  store, apart from the reads of rule 2. A mix of two early states that passes `check` isn't noticed.
+  the store that it makes fails `check`. So until a writer comes, each command first reads that
+  whole store, apart from the reads of rule 2. A mix of two early states that passes `check` isn't
+  noticed.
 
 ## Rules that must always hold
 1. A search returns every record that matches, once, and no other, even halfway through a reshuffle
@@ -37,8 +38,8 @@
 - Writers are served in any order among themselves. The first makes two empty folders in the store,
   `.gate` and `.next-writer`, and the first recorded search makes `.tallying`. They only serve as
   locks.
-- A command's store is the one that STORE named as it started, even for an `add` that's still waiting
-  for its input. STORE may be a link, but the files in it may not.
+- A command's store is the one that STORE named as it started, even for an `add` that's still
+  waiting for its input. STORE may be a link, but the files in it may not.
 - An earlier build needn't read what this one writes.
 - A backup from just before a killed change is refused like any other if that change made the file
   grow, or was the first to a store from an earlier build.

@@ -81,8 +81,8 @@ waiting for seconds as it chooses a move.
 
 ## Backing up and restoring
 Copy the whole folder, with any `journal` in it, while no command is writing to it. A folder that's
-copied during an `add`, `remove`, `correct` or `tune` can be damaged, and searches may not notice, so
-check the copy:
+copied during an `add`, `remove`, `correct` or `tune` can be damaged, and searches may not notice,
+so check the copy:
 
     cp -r pictures backup && ./attrhash check backup
 
@@ -93,9 +93,9 @@ keeps to the store that it started with, or exits with 2 and says that it was re
 
 Don't copy over a store that's in use. If you copy over one where a killed command left a `journal`,
 every command exits with 3 and changes nothing, and removing that file gives back what you restored.
-Only a backup from just before the killed change may get that change instead, whole. Remove a journal
-at no other time, since it has the rest of a change that's half written. One from an earlier build
-doesn't say which state it's for, so remove that yourself when you restore.
+Only a backup from just before the killed change may get that change instead, whole. Remove a
+journal at no other time, since it has the rest of a change that's half written. One from an earlier
+build doesn't say which state it's for, so remove that yourself when you restore.
 
 A store that's in use can be saved with `search pictures > pictures.csv`, and loaded into a new one
 with `add`.
@@ -121,8 +121,8 @@ each record starts out once in its own bucket and in no other, every change keep
 - An add keeps the old records and stores the new ones.
 - A remove takes out the matches, and nothing else.
 - A correction changes only the records that it picks, and gives them the new values with their
-  other columns as they were. It never makes two records equal, picked or not, and leaves the count of
-  records as it was.
+  other columns as they were. It never makes two records equal, picked or not, and leaves the count
+  of records as it was.
 - A correction that's refused commits nothing, and no correction is recorded as a search.
 - Starting a reshuffle, or dealing a group of pairs either way, keeps the same records.
 - Only an add, a remove, a correction or a reshuffle can change the buckets, and none succeeds
@@ -135,7 +135,8 @@ each record starts out once in its own bucket and in no other, every change keep
 - A correction sets what each `--set` says, and nothing else. Parsing refuses those just when one
   has no `=` or names no column, or two name the same column.
 - A search reads exactly the buckets that fit some combination of its values, each once, and counts
-  the reads it makes.
+  the reads it makes. That leaves out opening the store, which checks all of it if there's a journal
+  from an earlier build, or one beside a torn header.
 - A remove looks for its matches in no other buckets, and in none twice. That isn't a limit on reads
   from the disk: it reads each bucket's pages again to save it.
 
@@ -188,9 +189,9 @@ after a kill, are only tested.
 - That a remove or a correction with no term or span is refused, and so is a correction with no
   `--set`.
 - That a correction which would lose no record isn't refused, and the count in a refusal.
-- Reading the arguments, CSV in and out, repeated headers, the order of a search's answer, the counts
-  of records, the reports, the exit codes, that searches during a reshuffle read what's expected, and
-  the reuse of overflow pages.
+- Reading the arguments, CSV in and out, repeated headers, the order of a search's answer, the
+  counts of records, the reports, the exit codes, that searches during a reshuffle read what's
+  expected, and the reuse of overflow pages.
 
 Checked as it runs: the checksum of each page and of the tally when it's read, and each record's
 bucket when it's dealt.

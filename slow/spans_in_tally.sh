@@ -1,6 +1,6 @@
 #!/bin/sh
-# Times one reshuffle of a million records by the built program, $PROGRAM. Spans in the tally mustn't
-# make it take more than twice as long. Run it in an empty folder, on a quiet machine.
+# Times one reshuffle of a million records by the built program, $PROGRAM. Spans in the tally
+# mustn't make it take more than twice as long. Run it in an empty folder, on a quiet machine.
 set -eu
 
 "$PROGRAM" create start photographer=6 country=4 orientation=2 year=8 --field title
