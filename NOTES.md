@@ -1,12 +1,5 @@
 # Notes
 
-## Open questions about the spec
-- What if a backup is restored over a journal that an earlier build left? Such a journal has to be
-  recovered, and doesn't say which state it's for. It's refused if this build wrote the pages, or if
-  the store that it makes fails `check`. So until a writer comes, each command first reads that
-  whole store, apart from the reads of rule 2. A mix of two early states that passes `check` isn't
-  noticed.
-
 ## Rules that must always hold
 1. A search returns every record that matches, once, and no other, even halfway through a reshuffle
    or its undoing. With several values, a search or a remove finds just what its one-value searches
@@ -27,7 +20,8 @@
 9. A correction never changes the number of records. One that's refused changes nothing.
 10. A command keeps to one store from start to end, or stops with exit code 2. Swapping a store's
     folder never damages either store.
-11. A restored backup never answers with a mix of two states.
+11. A restored backup never answers with a mix of two states. The one exception, which the owner
+    accepts, is a backup restored over an earlier build's journal, if the mix passes `check`.
 
 ## Other rules that a user would notice
 - An attribute never loses its last bit, even if nobody searches by it.
