@@ -1208,3 +1208,70 @@ test "a running tune heeds a tally that changes or is damaged between its groups
     expect output_of("status p").contains("{if is_damaged { 6 } else { 5 }} of 8 pairs done")
   })
 }
+
+const spreadsheet = [
+  "title,year,photographer,orientation",
+  "Night view,1932,Abbott,portrait",
+  "Newsstand,1935,Abbott,landscape",
+  "The giant,1925,Chambi,portrait",
+  "Two women,1956,Keita,portrait",
+  "Odalisque,1959,Keita,landscape",
+  `"Store front, Mobile",1956,Parks,square`,
+  "Look at me,,Sidibe,square",
+  `"The ""twist""",1963,Sidibe,square`,
+  "Two women,1956,Keita,portrait",
+]
+
+test "a spreadsheet's empty year is found, tuned for and corrected halfway" with scenarios {
+  scenarios.run(
+    main,
+    autostart: false,
+    files: [("in.csv", spreadsheet.join("\r\n") + "\r\n")],
+    () => {
+      expect output_of("create p photographer=4 orientation=1 year=1 --field title")
+        == "created 64 buckets\n"
+      expect output_of("add p in.csv") == "added 8 records, and skipped 1 already there\n"
+      expect run_command("search p year=") == CommandResult {
+        stdout: "photographer,orientation,year,title\nSidibe,square,,Look at me\n",
+        stderr: "found 1 record, reading 32 of 64 buckets\n",
+      }
+
+      expect output_of("tune p --pairs 20 --groups 1") == """
+        photographer gives a bit to year: expected reads fall from 32.00 to 16.00
+        8 records in 64 buckets
+        bits: photographer=4 orientation=1 year=1
+        1 search by year: 22.00 buckets on average
+        expected reads: 22.00 buckets a search
+        reshuffling to photographer=3 orientation=1 year=2: 20 of 32 pairs done
+        then expected reads: 16.00 buckets a search
+
+        """
+
+      expect output_of("correct p year= --set year=1962 --set orientation=portrait")
+        == "corrected 1 record\n"
+      expect run_command("search p year=1956 --span year=1962..1963") == CommandResult {
+        stdout: """
+          photographer,orientation,year,title
+          Keita,portrait,1956,Two women
+          Parks,square,1956,"Store front, Mobile"
+          Sidibe,portrait,1962,Look at me
+
+          """
+          + `Sidibe,square,1963,"The ""twist"""`
+          + "\n",
+        stderr: "found 4 records, reading 60 of 64 buckets\n",
+      }
+
+      expect output_of("tune p") == """
+        no spare bit would tell enough values of year apart
+        8 records in 64 buckets
+        bits: photographer=3 orientation=1 year=2
+        1 search by year: 16 buckets each
+        1 search by year, with several values: 48.00 buckets on average
+        expected reads: 32.00 buckets a search
+
+        """
+      expect output_of("check p") == "sound: 8 records, and 2 in the fullest bucket\n"
+    },
+  )
+}
