@@ -1,9 +1,8 @@
 import io
 import system { FakeDisk }
+import ./store_folder { find_store }
 
 with Fs, Disk, FileInfo, FileControl = FakeDisk.new()
-
-fn find_store() -> StoreFolder { StoreFolder.open("store") }
 
 table Length | bytes: Size {
   empty      | 0

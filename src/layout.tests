@@ -1,4 +1,4 @@
-fn layout_of(shares: [Int]) -> Layout {
+pub fn layout_of(shares: [Int]) -> Layout {
   Layout.of_shares(shares) else panic("the shares are valid")
 }
 

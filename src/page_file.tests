@@ -3,10 +3,9 @@ import file_details
 import sim
 import system { FakeDisk }
 import tasks
+import ./store_folder { find_store }
 
 with Fs, Disk, FileInfo, FileControl = FakeDisk.new()
-
-fn find_store() -> StoreFolder { StoreFolder.open("store") }
 
 fn create_old() {
   create("store", 3, number => Page { payload: "old" }.image(number))

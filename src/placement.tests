@@ -1,6 +1,8 @@
+import ./layout { layout_of }
+
 // Attribute 0 owns bits 0 and 1, and is about to give bit 1 to attribute 1, which owns bit 2.
 fn started() -> Placement {
-  layout = Layout.of_shares([2, 1]) else panic("the shares are valid")
+  layout = layout_of([2, 1])
   target = layout.handing_over(1, 1) else panic("attribute 0 has a bit to spare")
   Placement.settled(layout).starting(target, 1)
 }

@@ -1,9 +1,6 @@
 import ./catalog { hash }
+import ./layout { layout_of }
 import ./tally { Search }
-
-fn layout_of(shares: [Int]) -> Layout {
-  Layout.of_shares(shares) else panic("the shares are valid")
-}
 
 // A census of records whose attributes have this many different values.
 fn census_of(layout: Layout, value_counts: [Int]) -> Census {

@@ -1,92 +1,98 @@
 import system { FakeDisk }
 import ./page
+import ./store_folder { find_store }
 
 with Fs, Disk, FileInfo, FileControl = FakeDisk.new()
 
-fn find_store() -> StoreFolder { StoreFolder.open("store") }
-
-fn create_store() {
-  create("store", Catalog.parse(["country=2", "year=1"], ["title"]))
+// Country has two bits of the address.
+fn create_store(year_bits: Int = 1) -> StoreFolder {
+  create("store", Catalog.parse(["country=2", "year={year_bits}"], ["title"]))
+  find_store()
 }
 
-fn add(take records: List<Record>) -> Size { Store.open(find_store(), :writing).add(records) }
+fn add(folder: StoreFolder, take records: List<Record>) -> Size {
+  Store.open(folder, :writing).add(records)
+}
 
-fn search(terms: [Text]) -> Found {
-  folder = find_store()
+fn search(folder: StoreFolder, terms: [Text]) -> Found {
   opened = Store.open(folder, :reading)
   opened.search(Query.parse(opened.catalog.columns, terms))
 }
 
-test "a search finds the records that match, in just the buckets that fit" {
-  create_store()
-  expect add([["Peru", "1971", "Lima"], ["Peru", "1980", "Cusco"], ["Mali", "1971", "Gao"]]) == 3
-  expect search(["country=Peru", "year=1971"])
-    == Found { records: [["Peru", "1971", "Lima"]], buckets_read: 1 }
-  expect search(["country=Chad"]) == Found { records: [], buckets_read: 2 }
-  expect search(["year=1980"]) == Found { records: [["Peru", "1980", "Cusco"]], buckets_read: 4 }
-  expect search(["title=Gao"]) == Found { records: [["Mali", "1971", "Gao"]], buckets_read: 8 }
-}
-
-test "a record is stored once, however often it's added" {
-  create_store()
-  folder = find_store()
-  expect add([["Peru", "1971", "Lima"], ["Peru", "1971", "Lima"]]) == 1
-  expect add([["Peru", "1971", "Lima"], ["Peru", "1971", "Cusco"]]) == 1
-  expect search([]).records.size == 2
-  expect Store.open(folder, :reading).catalog.record_count == 2
-}
-
-test "a bucket, and even a record, can be longer than a page" {
-  create_store()
-  records: List<Record> = List.filled_by(5, n => ["Peru", "1971", "{n}".repeat(5000)])
-  expect add(records) == 5
-  expect search(["country=Peru"]).records == records
-}
-
-test "remove takes the records that match, and no others" {
-  create_store()
-  folder = find_store()
-  _ = add([["Peru", "1971", "Lima"], ["Peru", "1971", "Cusco"], ["Mali", "1980", "Lima"]])
-  opened = Store.open(folder, :writing)
-  expect opened.remove(Query.parse(opened.catalog.columns, ["title=Lima"])) == 2
-  expect search([]).records == [["Peru", "1971", "Cusco"]]
-  expect Store.open(folder, :reading).check() == 1
-}
-
-fn correct(terms: [Text], settings: [Text]) -> Size {
-  folder = find_store()
+fn correct(folder: StoreFolder, terms: [Text], settings: [Text]) -> Size {
   opened = Store.open(folder, :writing)
   columns = copy opened.catalog.columns
   opened.correct(Query.parse(columns, terms), Correction.parse(columns, settings))
 }
 
+fn check(folder: StoreFolder) -> ignorable Size { Store.open(folder, :reading).check() }
+
+fn would_lose(records: Size) -> Text {
+  "that would lose {records.with_noun("record", "records")}, by making some equal. "
+    + "Use remove for a true duplicate"
+}
+
+test "a search finds the records that match, in just the buckets that fit" {
+  folder = create_store()
+  expect add(folder, [["Peru", "1971", "Lima"], ["Peru", "1980", "Cusco"], ["Mali", "1971", "Gao"]])
+    == 3
+  expect search(folder, ["country=Peru", "year=1971"])
+    == Found { records: [["Peru", "1971", "Lima"]], buckets_read: 1 }
+  expect search(folder, ["country=Chad"]) == Found { records: [], buckets_read: 2 }
+  expect search(folder, ["year=1980"])
+    == Found { records: [["Peru", "1980", "Cusco"]], buckets_read: 4 }
+  expect search(folder, ["title=Gao"])
+    == Found { records: [["Mali", "1971", "Gao"]], buckets_read: 8 }
+}
+
+test "a record is stored once, however often it's added" {
+  folder = create_store()
+  expect add(folder, [["Peru", "1971", "Lima"], ["Peru", "1971", "Lima"]]) == 1
+  expect add(folder, [["Peru", "1971", "Lima"], ["Peru", "1971", "Cusco"]]) == 1
+  expect search(folder, []).records.size == 2
+  expect Store.open(folder, :reading).catalog.record_count == 2
+}
+
+test "a bucket, and even a record, can be longer than a page" {
+  folder = create_store()
+  records: List<Record> = List.filled_by(5, n => ["Peru", "1971", "{n}".repeat(5000)])
+  expect add(folder, records) == 5
+  expect search(folder, ["country=Peru"]).records == records
+}
+
+test "remove takes the records that match, and no others" {
+  folder = create_store()
+  _ = add(folder, [["Peru", "1971", "Lima"], ["Peru", "1971", "Cusco"], ["Mali", "1980", "Lima"]])
+  opened = Store.open(folder, :writing)
+  expect opened.remove(Query.parse(opened.catalog.columns, ["title=Lima"])) == 2
+  expect search(folder, []).records == [["Peru", "1971", "Cusco"]]
+  expect check(folder) == 1
+}
+
 test "a record whose attribute is corrected is found by its new value" {
-  create_store()
-  folder = find_store()
-  _ = add([["Peru", "1971", "Lima"], ["Peru", "1980", "Cusco"]])
+  folder = create_store()
+  _ = add(folder, [["Peru", "1971", "Lima"], ["Peru", "1980", "Cusco"]])
   country = each("Mali", "Chad", "Togo", "")
-  expect correct(["country=Peru", "title=Lima"], ["country={country}"]) == 1
-  expect search(["country={country}", "year=1971"]).records == [[country, "1971", "Lima"]]
-  expect search(["country=Peru"]).records == [["Peru", "1980", "Cusco"]]
-  _ = Store.open(folder, :reading).check()
+  expect correct(folder, ["country=Peru", "title=Lima"], ["country={country}"]) == 1
+  expect search(folder, ["country={country}", "year=1971"]).records == [[country, "1971", "Lima"]]
+  expect search(folder, ["country=Peru"]).records == [["Peru", "1980", "Cusco"]]
+  check(folder)
 }
 
 test "records that a correction would make equal are kept as they are" {
-  create_store()
-  folder = find_store()
-  _ = add([["Peru", "1971", "Lima"], ["Peru", "1917", "Lima"], ["Peru", "971", "Lima"]])
+  folder = create_store()
+  _ = add(folder, [["Peru", "1971", "Lima"], ["Peru", "1917", "Lima"], ["Peru", "971", "Lima"]])
   terms: List<Text> = if each(true, false) { ["title=Lima"] } else { ["year=1917", "year=971"] }
-  before = search([])
-  expect correct(terms, ["year=1971"]) fails Refused { why: would_lose(2) }
-  expect search([]) == before
-  _ = Store.open(folder, :reading).check()
+  before = search(folder, [])
+  expect correct(folder, terms, ["year=1971"]) fails Refused { why: would_lose(2) }
+  expect search(folder, []) == before
+  check(folder)
 }
 
 test "check finds a record that's lost, doubled or in the wrong bucket" {
-  create_store()
-  folder = find_store()
+  folder = create_store()
   record: Record = ["Peru", "1971", "Lima"]
-  _ = add([record])
+  _ = add(folder, [record])
   var opened = Store.open(folder, :writing)
   home = opened.catalog.home_of(record)
 
@@ -101,6 +107,32 @@ test "check finds a record that's lost, doubled or in the wrong bucket" {
 
   opened.write_bucket(home ^ 1, [["Peru"]])
   expect opened.check() fails Damaged { what: "bucket {home ^ 1} can't be read" }
+}
+
+test "check finds a page that two chains share" {
+  folder = create_store()
+  var pages = page_file.PageFile.open(folder, :writing)
+  pages.write(1, page.Page { next: 2, payload: bytes.encode(Catalog.parse(["a=3"], [])) })
+  pages.commit()
+  _ = take pages
+  expect check(folder) fails Damaged { what: "page 2 is in two chains" }
+}
+
+test "a catalog for another number of buckets is damaged" {
+  chains.create("store", each(8, 10), bytes.encode(Catalog.parse(["a=3"], [])))
+  expect Store.open(find_store(), :reading) fails Damaged { what: "the catalog can't be read" }
+}
+
+test "each_record visits every record once" {
+  folder = create_store()
+  records: List<Record> = List.filled_by(100, n => ["{n / 10}", "{n % 10}", ""])
+  _ = add(folder, records)
+  opened = Store.open(folder, :reading)
+  expect Set.of(records.map(record => opened.catalog.home_of(record))).size == 8
+
+  var visited = List<Record>()
+  opened.each_record(record => visited.push(record))
+  expect visited.sorted() == records
 }
 
 // With so few values, generated records and searches often meet. Long titles overflow their pages.
@@ -153,13 +185,12 @@ fn Settings.given_to(self, picture: Picture) -> Picture {
   }
 }
 
-fn would_lose(records: Size) -> Text {
-  "that would lose {records.with_noun("record", "records")}, by making some equal. "
-    + "Use remove for a true duplicate"
-}
-
-fn expect_correction(wanted: Wanted, settings: Settings, edit model: Set<Picture>) {
-  folder = find_store()
+fn expect_correction(
+  folder: StoreFolder,
+  wanted: Wanted,
+  settings: Settings,
+  edit model: Set<Picture>,
+) {
   before = copy Fs.files
   corrected = Set.of(model.map(picture => {
     if wanted.covers(picture) { settings.given_to(picture) } else { picture }
@@ -177,8 +208,7 @@ fn expect_correction(wanted: Wanted, settings: Settings, edit model: Set<Picture
   }
 }
 
-fn reshuffle_some(slot: Slot, direction: Direction, pairs: Size) {
-  folder = find_store()
+fn reshuffle_some(folder: StoreFolder, slot: Slot, direction: Direction, pairs: Size) {
   opened = Store.open(folder, :writing)
   layout = copy opened.catalog.placement.layout
   if opened.catalog.placement.reshuffle is none
@@ -191,51 +221,56 @@ fn reshuffle_some(slot: Slot, direction: Direction, pairs: Size) {
   Store.open(folder, :writing).reshuffle(direction, pairs)
 }
 
-fn expect_search(wanted: Wanted, model: Set<Picture>) {
-  folder = find_store()
+fn expect_search(folder: StoreFolder, wanted: Wanted, model: Set<Picture>) {
   expected = model.filter(picture => wanted.covers(picture)).map(picture => picture.record())
   expect Store.open(folder, :reading).search(wanted.query()).records.sorted() == expected.sorted()
 }
 
+// Adds a picture for each country and year, and returns them.
+fn add_grid(folder: StoreFolder) -> List<Picture> {
+  pictures = List.filled_by(25, n => Picture { country: n / 5, year: n % 5, title: n % 3 })
+  _ = add(folder, pictures.map(picture => picture.record()))
+  pictures
+}
+
 test "the store agrees with a plain set, through any reshuffles" (steps: List<Step>) {
-  create("store", Catalog.parse(["country=2", "year=2"], ["title"]))
-  folder = find_store()
+  folder = create_store(year_bits: 2)
   var model = Set<Picture>()
   for step in steps {
     match step {
       :add(pictures) => {
         size_before = model.size
         model.extend(pictures)
-        expect add(pictures.map(picture => picture.record())) == model.size - size_before
+        expect add(folder, pictures.map(picture => picture.record())) == model.size - size_before
       }
       :remove(wanted) => {
         expect Store.open(folder, :writing).remove(wanted.query())
           == model.count(picture => wanted.covers(picture))
         model.retain(picture => not wanted.covers(picture))
       }
-      :correct(wanted, settings) => expect_correction(wanted, settings, edit model)
-      :search(wanted) => expect_search(wanted, model)
-      :reshuffle(slot, direction, pairs) => reshuffle_some(slot, direction, pairs)
+      :correct(wanted, settings) => expect_correction(folder, wanted, settings, edit model)
+      :search(wanted) => expect_search(folder, wanted, model)
+      :reshuffle(slot, direction, pairs) => reshuffle_some(folder, slot, direction, pairs)
     }
 
-    _ = Store.open(folder, :reading).check()
+    check(folder)
   }
 
-  expect_search(Wanted {}, model)
+  expect_search(folder, Wanted {}, model)
 }
 
 test "every search is exact after each pair of a reshuffle, either way, whichever bit moves" {
-  create("store", Catalog.parse(["country=2", "year=2"], ["title"]))
-  folder = find_store()
-  pictures = List.filled_by(25, n => Picture { country: n / 5, year: n % 5, title: n % 3 })
-  _ = add(pictures.map(picture => picture.record()))
+  folder = create_store(year_bits: 2)
+  pictures = add_grid(folder)
   slot = each(0..4)
   choices: List<Values> = [[], [0], [1], [2], [3], [4], [0, 3], [4, 1, 2]]
   almost_and_back = List.filled(7, Direction.forwards) + List.filled(7, Direction.backwards)
   for direction in almost_and_back + List.filled(8, Direction.forwards) {
-    reshuffle_some(slot, direction, 1)
+    reshuffle_some(folder, slot, direction, 1)
     for country in choices {
-      for year in choices { expect_search(Wanted { country, year }, Set.of(pictures)) }
+      for year in choices {
+        expect_search(folder, Wanted { country, year }, Set.of(pictures))
+      }
     }
   }
 
@@ -244,52 +279,22 @@ test "every search is exact after each pair of a reshuffle, either way, whicheve
 }
 
 test "a correction moves records to their own buckets at any point of a reshuffle" {
-  create("store", Catalog.parse(["country=2", "year=2"], ["title"]))
-  folder = find_store()
-  pictures = List.filled_by(25, n => Picture { country: n / 5, year: n % 5, title: n % 3 })
-  _ = add(pictures.map(picture => picture.record()))
-  reshuffle_some(each(0..4), :forwards, each(1..8))
+  folder = create_store(year_bits: 2)
+  pictures = add_grid(folder)
+  reshuffle_some(folder, each(0..4), :forwards, each(1..8))
 
   var model = Set.of(pictures)
-  expect_correction(Wanted { country: [0, 1] }, Settings { country: 3 }, edit model)
-  expect_correction(Wanted { title: [2] }, Settings { year: 4, title: 4 }, edit model)
+  expect_correction(folder, Wanted { country: [0, 1] }, Settings { country: 3 }, edit model)
+  expect_correction(folder, Wanted { title: [2] }, Settings { year: 4, title: 4 }, edit model)
   expect model == Set.of(pictures)  // Both of those would lose some.
-  expect_correction(Wanted { year: [2] }, Settings { year: 4, title: 4 }, edit model)
+  expect_correction(folder, Wanted { year: [2] }, Settings { year: 4, title: 4 }, edit model)
   expect_correction(
+    folder,
     Wanted { country: [1, 2], title: [0, 1, 2] },
     Settings { country: 3 },
     edit model,
   )
   expect model.count(picture => picture.country == 3) == 13
-  _ = Store.open(folder, :reading).check()
-  for year in 0..5 { expect_search(Wanted { year: [year] }, model) }
-}
-
-test "check finds a page that two chains share" {
-  create_store()
-  folder = find_store()
-  var pages = page_file.PageFile.open(folder, :writing)
-  pages.write(1, page.Page { next: 2, payload: bytes.encode(Catalog.parse(["a=3"], [])) })
-  pages.commit()
-  _ = take pages
-  expect Store.open(folder, :reading).check() fails Damaged { what: "page 2 is in two chains" }
-}
-
-test "a catalog for another number of buckets is damaged" {
-  chains.create("store", each(8, 10), bytes.encode(Catalog.parse(["a=3"], [])))
-  folder = find_store()
-  expect Store.open(folder, :reading) fails Damaged { what: "the catalog can't be read" }
-}
-
-test "each_record visits every record once" {
-  create_store()
-  folder = find_store()
-  records: List<Record> = List.filled_by(100, n => ["{n / 10}", "{n % 10}", ""])
-  _ = add(records)
-  opened = Store.open(folder, :reading)
-  expect Set.of(records.map(record => opened.catalog.home_of(record))).size == 8
-
-  var visited = List<Record>()
-  opened.each_record(record => visited.push(record))
-  expect visited.sorted() == records
+  check(folder)
+  for year in 0..5 { expect_search(folder, Wanted { year: [year] }, model) }
 }

@@ -1,3 +1,5 @@
+import ./layout { layout_of }
+
 fn tally_of(habits: [Named]) -> Tally { Tally { searches: habits.map(named => Search { named }) } }
 
 test "old searches give way to new ones" {
@@ -9,13 +11,13 @@ test "old searches give way to new ones" {
 }
 
 test "a search reads twice the buckets for each bit that it doesn't know" {
-  layout = Layout.of_shares([3, 2, 1]) else panic("the shares are valid")
+  layout = layout_of([3, 2, 1])
   expect tally_of([[0], [0], [1, 2], [0, 1, 2]]).reads(layout) == 8 + 8 + 8 + 1
   expect Tally {}.reads(layout) == 0
 }
 
 test "a search with several values is charged for each pattern that they make" {
-  layout = Layout.of_shares([2, 1]) else panic("the shares are valid")
+  layout = layout_of([2, 1])
   tally = Tally { searches: [Search { named: [1], known: [[], [0b000, 0b001, 0b100]] }] }
   expect tally.reads(layout) == 4 * 2
   expect layout.handing_over(0, 1).map(target => tally.reads(target)) == 2 * 3
