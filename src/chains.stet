@@ -4,9 +4,10 @@
 // Overflow pages come after those. The ones that aren't in use make a chain of their own.
 import bytes { Bytes }
 import ./page { Page, PageNumber, end_of_chain, payload_room }
-import ./page_file { Access, PageFile }
+import ./page_file { PageFile }
 import ./problem { Damaged, Refused }
 import ./store_folder { StoreFolder }
+import ./turns { Access }
 
 pub type Chain = u32
 

@@ -16,6 +16,7 @@ import ./store { Store }
 import ./store_folder { StoreFolder }
 import ./tally { Search }
 import ./tuning
+import ./turns
 
 // A reshuffle only starts if it lowers the reads for the tally that was just loaded.
 claim before Placement.starting(placement, target, _) {
@@ -57,7 +58,7 @@ claim never uses files except [
   files.read,
   StoreFolder.open,
   page_file.create,
-  page_file.open_locked,
+  turns.open_locked,
   PageFile.commit,
   PageFile.recover,
   PageFile.trim,

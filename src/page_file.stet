@@ -14,8 +14,7 @@ import xxh
 import ./page { Image, Page, PageNumber, Unpadded, padded, page_size }
 import ./problem { Damaged, Refused, refusing_wrong_path }
 import ./store_folder { StoreFolder }
-
-pub type Access = reading | writing
+import ./turns { Access }
 
 type Changes = Map<PageNumber, Unpadded>
 
@@ -25,7 +24,7 @@ type Fingerprints = Map<PageNumber, u64>
 data Journal { pages: Changes, fingerprints: Fingerprints = Map(), checksum: u32 = 0 }
 Journal is Bytes { is_saved = true }
 
-// Holds a lock until it's dropped. Readers share theirs, and a writer is alone.
+// Holds a turn until it's dropped.
 pub type PageFile {
   folder: read StoreFolder,
   file: io.File,
@@ -50,7 +49,7 @@ pub fn create(path: Path, count: PageNumber, image_of: fn(PageNumber) -> Image) 
 
 // Changes nothing, so a writer has to call `recover` before it writes.
 pub fn PageFile.open(folder: StoreFolder, access: Access) -> PageFile {
-  file = open_locked(folder.files, access)
+  file = turns.open_locked(folder.files, access)
   unfinished = read_journal(folder.files)
   folder.confirm()
   fit = if unfinished is some(journal) { journal.fit(file) } else { Fit.sure }
@@ -63,48 +62,6 @@ pub fn PageFile.recover(edit self) {
   require @access is :writing
 
   if @unfinished.take() is some(journal) { overwrite(@folder.files, @file, journal) }
-}
-
-// A turn is a lock on the file of pages. Locks keep no queue, and a waiter only looks now and then,
-// so a run takes others while it waits. They're on folders, which any user who can read may lock.
-//
-// - The store's own: readers share it until they're in. No writer goes ahead until it's free, so a
-//   reader waits for one writer's turn at most.
-// - .gate: a writer that has gone ahead holds it until it's in. Later readers wait behind that, so
-//   a stream of them can't keep it out.
-// - .next-writer: all the writers but one wait here, out of the readers' way.
-fn open_locked(files: io.Folder, access: Access) -> io.File {
-  match access {
-    :reading => open_shared(files)
-    :writing => open_alone(files)
-  }
-}
-
-fn open_shared(files: io.Folder) -> io.File {
-  file = files.open("pages")
-  _waiting = files.lock(shared: true)
-
-  // The disk may be read-only, so it's left to the first writer to make the gate.
-  if files.exists(".gate") { _passing = files.subfolder(".gate").lock(shared: true) }
-  file.lock(shared: true)
-  file
-}
-
-fn open_alone(files: io.Folder) -> io.File {
-  file = files.open_to_write("pages", create: false)
-  files.make_folders(".gate", durable: false)
-  files.make_folders(".next-writer", durable: false)
-  _next_writer = files.subfolder(".next-writer").lock()
-
-  // Sit out the last writer's turn, and then let in the readers that came during it.
-  file.lock(shared: true)
-  file.unlock()
-  no_reader_waits = files.lock()
-  _gate = files.subfolder(".gate").lock()
-  _ = take no_reader_waits
-
-  file.lock()
-  file
 }
 
 fn read_journal(files: io.Folder) -> Journal? {

@@ -4,11 +4,12 @@ import ./catalog { Catalog, no_match_is_missed }
 import ./chains { Chain, Chains }
 import ./correction { Correction }
 import ./layout { Bucket, Layout, Slot }
-import ./page_file { Access, foreign_journal }
+import ./page_file { foreign_journal }
 import ./placement { Direction, a_step_stays_in_its_pair }
 import ./problem { Damaged, Refused }
 import ./query { Query, Record }
 import ./store_folder { StoreFolder }
+import ./turns { Access }
 
 const catalog_chain: Chain = 0
 
