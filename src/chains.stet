@@ -2,25 +2,13 @@
 //
 // Page 0 is the header, and chain n starts at page n + 1, so a chain is found with no directory.
 // Overflow pages come after those. The ones that aren't in use make a chain of their own.
-import bytes { Bytes }
+import bytes
+import ./header { Chain, Header, new_stamp }
 import ./page { Page, PageNumber, end_of_chain, payload_room }
 import ./page_file { PageFile }
 import ./problem { Damaged, Refused }
 import ./store_folder { StoreFolder }
 import ./turns { Access }
-
-pub type Chain = u32
-
-const stamp_size = 16
-
-data Header {
-  chain_count: Chain,
-  page_count: PageNumber,
-  first_free: PageNumber = end_of_chain,
-  stamp: List<u8> = [],  // Random, and new in each commit. Earlier builds wrote none.
-} where chain_count < page_count
-
-Header is Bytes { is_saved = true }
 
 pub type Chains { pages: PageFile, header: Header }
 
@@ -32,11 +20,7 @@ pub fn create(folder: Path, chain_count: Chain, first: [u8]) {
 
   var numbers: List<PageNumber> = [first_page(0)]
   for extra in 1..pages_for(first) { numbers.push(chain_count + u32(extra)) }
-  header = Header {
-    chain_count,
-    page_count: chain_count + u32(numbers.size),
-    stamp: Random.bytes(stamp_size),
-  }
+  header = Header { chain_count, page_count: chain_count + u32(numbers.size), stamp: new_stamp() }
 
   encoded = bytes.encode(header)
 
@@ -63,7 +47,7 @@ fn is_stamped(pages: PageFile) -> Bool {
   pages.image_in_file(0) is some(image)
     and Page.read(0, image) is some(first)
     and bytes.try_decode<Header>(first.payload) is some(header)
-    and not header.stamp.is_empty()
+    and header.has_stamp()
 }
 
 // Whether it reads through a journal that may be another file's.
@@ -76,8 +60,6 @@ pub fn Chains.recover(edit self) {
 }
 
 pub fn Chains.count(self) -> Chain { @header.chain_count }
-
-pub fn Chains.page_count(self) -> PageNumber { @header.page_count }
 
 pub fn Chains.read(self, chain: Chain) -> List<u8> {
   require chain < @count()
@@ -105,18 +87,25 @@ pub fn Chains.write(edit self, chain: Chain, contents: [u8]) {
 
 // Makes all the writes durable together, and gives up the lock.
 pub fn Chains.commit(take self) {
-  had_no_stamp = @header.stamp.is_empty()
-  @header.stamp = Random.bytes(stamp_size)
-
-  // A header with no stamp doesn't tell the file from its backups. An added page does, for as long
-  // as the journal needs it.
-  if had_no_stamp {
-    @pages.write(@header.page_count, Page { payload: @header.stamp })
+  if @header.has_stamp() {
+    @commit_with_stamp(new_stamp())
+  } else {
+    @commit_with_first_stamp(new_stamp())
   }
+}
 
+fn Chains.commit_with_stamp(edit self, take stamp: List<u8>) {
+  @header.stamp = stamp
   @pages.write(0, Page { payload: bytes.encode(@header) })
   @pages.commit()
-  if had_no_stamp { @pages.trim(@header.page_count) }
+}
+
+// An earlier build's header has no stamp, so the journal couldn't tell this file from its backups
+// by that. A stamped page past the end stands in for it, for as long as the journal needs it.
+fn Chains.commit_with_first_stamp(edit self, take stamp: List<u8>) {
+  @pages.write(@header.page_count, Page { payload: stamp })
+  @commit_with_stamp(stamp)
+  @pages.trim(@header.page_count)
 }
 
 // Fails unless each page after the header is in exactly one chain, or else is free.

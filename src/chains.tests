@@ -51,10 +51,10 @@ test "pages that one chain gives up are used by the next" {
   create("store", 2, pattern(:long, 0))
   folder = find_store()
   var chains = Chains.open(folder, :writing)
-  expect chains.page_count() == 5
+  expect chains.header.page_count == 5
   chains.write(0, [])
   chains.write(1, pattern(:long, 1))
-  expect chains.page_count() == 5
+  expect chains.header.page_count == 5
 }
 
 test "check finds a page that's shared or lost, and a chain that doesn't end" {

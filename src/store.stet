@@ -1,8 +1,9 @@
 // Records in buckets. Chain 0 holds the catalog, and chain n + 1 holds bucket n.
 import bytes { Bytes }
 import ./catalog { Catalog, no_match_is_missed }
-import ./chains { Chain, Chains }
+import ./chains { Chains }
 import ./correction { Correction }
+import ./header { Chain }
 import ./layout { Bucket, Layout, Slot }
 import ./page_file { foreign_journal }
 import ./placement { Direction, a_step_stays_in_its_pair }
