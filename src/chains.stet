@@ -4,6 +4,7 @@
 // Overflow pages come after those. The ones that aren't in use make a chain of their own.
 import bytes
 import ./header { Chain, Header, new_stamp }
+import ./journal { Doubt }
 import ./page { Page, PageNumber, end_of_chain, payload_room }
 import ./page_file { PageFile }
 import ./problem { Damaged, Refused }
@@ -37,21 +38,10 @@ pub fn Chains.open(folder: StoreFolder, access: Access) -> Chains {
   var encoded = List<u8>()
   _ = pages.read(0, edit encoded)
   header = bytes.try_decode<Header>(encoded) else fail Damaged { what: "the header can't be read" }
-
-  // An earlier build's journal can't be for a file that this one has stamped.
-  if pages.is_in_doubt and is_stamped(pages) { fail page_file.foreign_journal() }
   Chains { pages, header }
 }
 
-fn is_stamped(pages: PageFile) -> Bool {
-  pages.image_in_file(0) is some(image)
-    and Page.read(0, image) is some(first)
-    and bytes.try_decode<Header>(first.payload) is some(header)
-    and header.has_stamp()
-}
-
-// Whether it reads through a journal that may be another file's.
-pub fn Chains.is_in_doubt(self) -> Bool { @pages.is_in_doubt }
+pub fn Chains.journal_doubt(self) -> Doubt? { @pages.doubt }
 
 // Finishes or clears away what an earlier run's commit left.
 pub fn Chains.recover(edit self) {

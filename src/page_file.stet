@@ -3,26 +3,13 @@
 // A commit saves the new pages in a journal, writes them in place, and then removes the journal.
 // Saving the journal is the moment at which the change happens. If a run finds one, a reader looks
 // at its pages in place of the file's, and a writer writes them again.
-//
-// A journal only makes sense beside the file that it was written for, which a restored backup may
-// have replaced. So it has fingerprints of that file's page 0, which callers make different in each
-// commit, and of the pages that its commit added, which it has no copy of.
-import bytes { Bytes }
-import crc
+import bytes
 import io
-import xxh
+import ./journal { Changes, Doubt, Fingerprints, Journal, fingerprint, journal_name }
 import ./page { Image, Page, PageNumber, Unpadded, padded, page_size }
 import ./problem { Damaged, Refused, refusing_wrong_path }
 import ./store_folder { StoreFolder }
 import ./turns { Access }
-
-type Changes = Map<PageNumber, Unpadded>
-
-type Fingerprints = Map<PageNumber, u64>
-
-// Earlier builds saved no fingerprints. The checksum is theirs, since each page has its own.
-data Journal { pages: Changes, fingerprints: Fingerprints = Map(), checksum: u32 = 0 }
-Journal is Bytes { is_saved = true }
 
 // Holds a turn until it's dropped.
 pub type PageFile {
@@ -30,7 +17,7 @@ pub type PageFile {
   file: io.File,
   access: Access,
   unfinished: Journal?,
-  pub readonly is_in_doubt: Bool,  // Whether there's a journal that may be another file's.
+  pub readonly doubt: Doubt?,  // About whether `unfinished` is for this file.
   changes: Changes = Map(),
 }
 
@@ -50,11 +37,15 @@ pub fn create(path: Path, count: PageNumber, image_of: fn(PageNumber) -> Image) 
 // Changes nothing, so a writer has to call `recover` before it writes.
 pub fn PageFile.open(folder: StoreFolder, access: Access) -> PageFile {
   file = turns.open_locked(folder.files, access)
-  unfinished = read_journal(folder.files)
+  unfinished = journal.load(folder.files)
   folder.confirm()
-  fit = if unfinished is some(journal) { journal.fit(file) } else { Fit.sure }
-  if fit is :foreign { fail foreign_journal() }
-  PageFile { folder, file, access, unfinished, is_in_doubt: fit is :in_doubt }
+  doubt = if unfinished is some(left) {
+    left.check_fit(number => image_in(file, number))
+  } else {
+    none
+  }
+
+  PageFile { folder, file, access, unfinished, doubt }
 }
 
 // Finishes the commit that an earlier run left in a journal.
@@ -64,57 +55,7 @@ pub fn PageFile.recover(edit self) {
   if @unfinished.take() is some(journal) { overwrite(@folder.files, @file, journal) }
 }
 
-fn read_journal(files: io.Folder) -> Journal? {
-  saved = files.read("journal") catch io.Error { reason: :missing, .. } { return none }
-  if bytes.try_decode<Journal>(saved) is some(journal)
-      and journal.checksum == checksum_of(journal.fingerprints)
-      and journal.pages.all(
-        (number, saved_page) => Page.read(number, padded(saved_page)) is not none
-      ) {
-    return journal
-  }
-
-  fail Damaged { what: "the journal can't be read" }
-}
-
-type Fit = sure | in_doubt | foreign
-
-fn Journal.fit(self, file: io.File) -> Fit {
-  first = image_in(file, 0) else return :foreign
-
-  // A power cut may have torn page 0.
-  if @fingerprints.is_empty() or Page.read(0, first) is none { return :in_doubt }
-  if @pages.get(0) is some(written) and padded(written) == first { return :sure }
-  for number, expected in @fingerprints {
-    if image_in(file, number).map(image => fingerprint(image)) != expected { return :foreign }
-  }
-
-  :sure
-}
-
-pub fn foreign_journal(
-  how: Str = "was written for another store, or another state of this one",
-) -> Damaged {
-  Damaged {
-    what: "the file journal {how}. "
-      + "If you restored a backup, removing the journal gives back what was restored",
-  }
-}
-
-fn fingerprint(image: [u8]) -> u64 { xxh.xxh64(image) }
-
-fn checksum_of(fingerprints: Fingerprints) -> u32 {
-  var checksum: u32 = 0
-  for number, value in fingerprints {
-    checksum = crc.crc32(crc.crc32(checksum, number.le_bytes()), value.le_bytes())
-  }
-
-  checksum
-}
-
 // A page as the file has it, whatever a journal says. Returns none if it's past the end.
-pub fn PageFile.image_in_file(self, number: PageNumber) -> Image? { image_in(@file, number) }
-
 fn image_in(file: io.File, number: PageNumber) -> Image? {
   try file.read_exact(offset_of(number), page_size)
 }
@@ -187,8 +128,7 @@ pub fn PageFile.commit(edit self) {
   }
 
   @folder.confirm()
-  checksum = checksum_of(fingerprints)
-  overwrite(@folder.files, @file, Journal { pages: changes, fingerprints, checksum })
+  overwrite(@folder.files, @file, Journal(changes, fingerprints))
 }
 
 // Writes those of the pages that lie past the end of the file, and makes them durable.
@@ -228,13 +168,13 @@ fn overwrite(files: io.Folder, file: io.File, journal: Journal) {
   claim before io.File.write_at(_, _, _) { not io.File.sync called }
   claim if succeeds { io.Folder.remove returned _ }
 
-  files.save("journal", bytes.encode(journal))
+  files.save(journal_name, bytes.encode(journal))
   for number, changed in journal.pages { file.write_at(offset_of(number), padded(changed)) }
   file.sync()
 
   // If a power cut brings the journal back, it only repeats what the file has. The next commit
   // replaces it for good before it overwrites anything.
-  files.remove("journal", durable: false)
+  files.remove(journal_name, durable: false)
 }
 
 spec fn was_written(file: io.File, number: PageNumber, changed: Unpadded) -> Bool {

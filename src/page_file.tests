@@ -75,34 +75,6 @@ test "a damaged journal is reported, and isn't written over the pages" {
   expect io.read("store/pages") == before
 }
 
-test "any flipped bit in a journal is noticed, and so is a journal that's cut short" {
-  create_old()
-  fingerprints: Fingerprints = if each(true, false) {
-    Map.of_pairs([(0, 7), (3, 900)])
-  } else {
-    Map()
-  }
-
-  saved = bytes.encode(Journal {
-    pages: Map.of([u32(0), 2], number => (number, Page { payload: "new" }.unpadded(number))),
-    fingerprints,
-    checksum: checksum_of(fingerprints),
-  })
-
-  Fs.files["store/journal"] = saved
-  expect read_journal(find_store().files) is not none
-  for at in 0..saved.size {
-    Fs.files["store/journal"] = saved[..at]
-    expect read_journal(find_store().files) fails Damaged { .. }
-    for bit in 0..8 {
-      var changed = copy saved
-      changed[at] ^= u8(1) << bit
-      Fs.files["store/journal"] = changed
-      expect read_journal(find_store().files) fails Damaged { .. }
-    }
-  }
-}
-
 test "a store is only made in an empty folder, and only opened where there is one" {
   expect text_of(0, each(Access.all)) fails Refused { why: "there's no store in store" }
   create_old()

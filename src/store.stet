@@ -4,8 +4,8 @@ import ./catalog { Catalog, no_match_is_missed }
 import ./chains { Chains }
 import ./correction { Correction }
 import ./header { Chain }
+import ./journal
 import ./layout { Bucket, Layout, Slot }
-import ./page_file { foreign_journal }
 import ./placement { Direction, a_step_stays_in_its_pair }
 import ./problem { Damaged, Refused }
 import ./query { Query, Record }
@@ -67,14 +67,7 @@ pub fn create(folder: Path, catalog: Catalog) {
 
 pub fn Store.open(folder: StoreFolder, access: Access) -> Store {
   var opened = Store.of(Chains.open(folder, access))
-
-  // Pages from two states seldom make a sound store.
-  if opened.chains.is_in_doubt() {
-    _ = opened.check() catch Damaged(damage) {
-      fail foreign_journal("doesn't fit the pages, since {damage.what}")
-    }
-  }
-
+  journal.settle(opened.chains.journal_doubt(), () => { _ = opened.check() })
   if access is :writing { opened.chains.recover() }
   opened
 }

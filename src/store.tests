@@ -1,5 +1,6 @@
 import system { FakeDisk }
 import ./page
+import ./page_file
 import ./store_folder { find_store }
 
 with Fs, Disk, FileInfo, FileControl = FakeDisk.new()
