@@ -1,16 +1,16 @@
-// These tests run the real main on a simulated machine.
+// What the tests in command_tests/ share. They run the real main on a simulated machine.
 import codec
 import io
 import sim
 import tasks
-import ./page { padded }
 import server/scenarios {
   CommandResult, check_all_or_nothing, check_concurrent, read_file_bytes, run_command, write_file,
 }
+import ./page { padded }
 
-const header = "photographer,country,year,title\n"
+pub const header = "photographer,country,year,title\n"
 
-const pictures = """
+pub const pictures = """
   photographer,country,year,title
   Chambi,Peru,1925,"Cusco, at dawn"
   Chambi,Peru,1931,Organist
@@ -20,21 +20,91 @@ const pictures = """
 
   """
 
-const create_command = "create s photographer=2 country=1 year=1 --field title"
+pub const create_command = "create s photographer=2 country=1 year=1 --field title"
+
+pub fn on_new_machine(files: [(Str, [u8])] = [], scene: fn()) {
+  scenarios.run(main, autostart: false, files: files, scene)
+}
 
 // Runs a scene on a machine that has the pictures in the store s. The file more.csv has two others,
 // and one of those needs an overflow page.
-fn with_store(scene: fn()) {
+pub fn with_store(scene: fn()) {
   more = "{header}Iturbide,Mexico,1979,Iguanas\nKeita,Mali,1959,{"long ".repeat(900)}\n"
-  scenarios.run(main, autostart: false, files: [("more.csv", more)], () => {
+  on_new_machine(files: [("more.csv", more)], () => {
     expect run_command(create_command) == CommandResult { stdout: "created 16 buckets\n" }
     expect run_command("add s", input: pictures) == CommandResult { stdout: "added 5 records\n" }
     scene()
   })
 }
 
-fn refusal(message: Str) -> CommandResult {
+const shapes = """
+  orientation,year,title
+  portrait,1932,Night view
+  landscape,1935,Newsstand
+  portrait,1925,The giant
+  landscape,1931,Organist
+  portrait,1954,Approaching shadow
+  portrait,1979,Iguanas
+  portrait,1956,Two women
+  landscape,1959,Odalisque
+  square,1937,Portrait of space
+  square,1956,Store front
+
+  """
+
+// Runs a scene on the store p, where a search by year has led to five pairs of a reshuffle.
+pub fn with_stopped_reshuffle(scene: fn()) {
+  on_new_machine(() => {
+    expect output_of("create p orientation=2 year=2 --field title") == "created 16 buckets\n"
+    expect output_of("add p", shapes) == "added 10 records\n"
+    expect output_of("search p year=1956")
+      == "orientation,year,title\nportrait,1956,Two women\nsquare,1956,Store front\n"
+    expect output_of("tune p --pairs 5 --groups 1") == """
+      orientation gives a bit to year: expected reads fall from 4.00 to 2.00
+      10 records in 16 buckets
+      bits: orientation=2 year=2
+      1 search by year: 2.75 buckets on average
+      expected reads: 2.75 buckets a search
+      reshuffling to orientation=1 year=3: 5 of 8 pairs done
+      then expected reads: 2.00 buckets a search
+
+      """
+    scene()
+  })
+}
+
+// What a command prints. It has to succeed.
+pub fn output_of(command: Str, input: Str = "") -> Text {
+  outcome = run_command(command, input: input)
+  expect outcome.exit_code == 0
+  outcome.stdout
+}
+
+// What a store says of itself, its searches and its records. It has to be sound.
+pub fn state_of(store: Str) -> Text {
+  output_of("check {store}") + output_of("status {store}") + output_of("search {store}")
+}
+
+// Returns the files of the store s, to show that a command leaves them alone.
+pub fn files_of_s() -> List<List<u8>?> {
+  ["pages", "journal", "tally"].map(name => read_file_bytes("s/{name}"))
+}
+
+pub fn refusal(message: Str) -> CommandResult {
   CommandResult { exit_code: 2, stderr: "attrhash: {message}\n" }
+}
+
+// Runs `command`, and does `meanwhile` just before one of its file operations, each in turn.
+pub fn interrupted(
+  most_operations: Int,
+  command: concurrent fn() -> CommandResult,
+  meanwhile: concurrent fn(),
+) -> CommandResult {
+  operation = each(1..=most_operations)
+  (outcome, interruption) = sim.pause_at_file_operation(operation, 1m, command, _ => meanwhile())
+  if operation == most_operations { expect interruption is none }  // So none was left out.
+  if interruption is none { meanwhile() }
+  outcome
 }
 
 fn damaged_tally() -> CommandResult {
@@ -133,7 +203,7 @@ test "a search still answers when the tally is damaged" with scenarios {
 }
 
 test "no command trusts a damaged tally, and removing it starts a new one" with scenarios {
-  scenarios.run(main, autostart: false, () => {
+  on_new_machine(() => {
     _ = run_command("create s a=2 b=2")
     for _ in 0..3 { _ = run_command("search s a=1") }
     var saved = read_file_bytes("s/tally") else panic("the searches were recorded")
@@ -151,7 +221,7 @@ test "no command trusts a damaged tally, and removing it starts a new one" with 
 }
 
 test "a tally with no checksum is damaged, and no search gives it one" with scenarios {
-  scenarios.run(main, autostart: false, () => {
+  on_new_machine(() => {
     _ = run_command("create s a=2 b=2")
     var saved: List<u8> = [0x81, 0xf0, 0x80, 0x62, 0x41, 0x00, 0x41, 0x00]  // Two searches by a.
     saved[7] ^= each(0, 1)
@@ -246,9 +316,7 @@ test "a path that's right but can't be read is a disk error" with scenarios {
 }
 
 test "whatever fails, a store is made whole or not at all" with scenarios {
-  scenarios.run(main, autostart: false, () => check_all_or_nothing(create_command, reads: [
-    "search s",
-  ]))
+  on_new_machine(() => check_all_or_nothing(create_command, reads: ["search s"]))
 }
 
 test "whatever fails, an add stores every record or none" with scenarios {
@@ -280,7 +348,7 @@ test "two commands at once act as if one ran after the other" (
 }
 
 test "of two creates at once, one makes the store and the other is refused" with scenarios {
-  scenarios.run(main, autostart: false, () => {
+  on_new_machine(() => {
     check_concurrent("create s a=1", "create s b=2", reads: ["status s"])
   })
 }
@@ -369,7 +437,7 @@ test "halfway through a reshuffle, status expects reads between the two layouts'
 }
 
 test "a group has 64 pairs, unless it's given another size" with scenarios {
-  scenarios.run(main, autostart: false, () => {
+  on_new_machine(() => {
     _ = run_command("create s a=7 b=1")
     _ = run_command("add s", input: "a,b\n" + List.filled_by(50, n => "x,{n}\n").join(""))
     _ = run_command("search s b=1")
@@ -447,49 +515,8 @@ test "searches, adds and two reshuffles can run at the same time" with scenarios
   })
 }
 
-const shapes = """
-  orientation,year,title
-  portrait,1932,Night view
-  landscape,1935,Newsstand
-  portrait,1925,The giant
-  landscape,1931,Organist
-  portrait,1954,Approaching shadow
-  portrait,1979,Iguanas
-  portrait,1956,Two women
-  landscape,1959,Odalisque
-  square,1937,Portrait of space
-  square,1956,Store front
-
-  """
-
-fn output_of(command: Str, input: Str = "") -> Text {
-  outcome = run_command(command, input: input)
-  expect outcome.exit_code == 0
-  outcome.stdout
-}
-
-// Runs a scene on the store p, where a search by year has led to five pairs of a reshuffle.
-fn with_stopped_reshuffle(scene: fn()) {
-  scenarios.run(main, autostart: false, () => {
-    expect output_of("create p orientation=2 year=2 --field title") == "created 16 buckets\n"
-    expect output_of("add p", shapes) == "added 10 records\n"
-    expect output_of("search p year=1956")
-      == "orientation,year,title\nportrait,1956,Two women\nsquare,1956,Store front\n"
-    expect output_of("tune p --pairs 5 --groups 1") == """
-      orientation gives a bit to year: expected reads fall from 4.00 to 2.00
-      10 records in 16 buckets
-      bits: orientation=2 year=2
-      1 search by year: 2.75 buckets on average
-      expected reads: 2.75 buckets a search
-      reshuffling to orientation=1 year=3: 5 of 8 pairs done
-      then expected reads: 2.00 buckets a search
-
-      """
-    scene()
-  })
-}
-
 const keeps_its_bit = "orientation keeps its bit: giving it to year no longer saves reads\n"
+
 const will_undo = "that no longer saves reads, so tune will undo it\n"
 
 test "tune undoes a reshuffle that no longer saves reads" with scenarios {
@@ -623,7 +650,7 @@ const decades = """
   """
 
 test "spans and choices are searched, tuned for and removed" with scenarios {
-  scenarios.run(main, autostart: false, () => {
+  on_new_machine(() => {
     _ = output_of("create p photographer=2 country=2 year=2 --field title")
     expect output_of("add p", decades) == "added 15 records\n"
     expect run_command("search p --span year=1930..1959") == CommandResult {
@@ -739,7 +766,7 @@ const credits = """
 
 test "a correction sets columns in the records that it picks, and counts those that change"
     with scenarios {
-  scenarios.run(main, autostart: false, () => {
+  on_new_machine(() => {
     expect output_of("create p photographer=2 country=2 year=2 --field title --field credit")
       == "created 64 buckets\n"
     expect output_of("add p", credits) == "added 9 records\n"
@@ -837,19 +864,6 @@ test "corrections and a search can run during a reshuffle, and none is lost" wit
   })
 }
 
-// Runs `command`, and does `meanwhile` just before one of its file operations, each in turn.
-fn interrupted(
-  most_operations: Int,
-  command: concurrent fn() -> CommandResult,
-  meanwhile: concurrent fn(),
-) -> CommandResult {
-  operation = each(1..=most_operations)
-  (outcome, interruption) = sim.pause_at_file_operation(operation, 1m, command, _ => meanwhile())
-  if operation == most_operations { expect interruption is none }  // So none was left out.
-  if interruption is none { meanwhile() }
-  outcome
-}
-
 fn move(from: Path, to: Path) {
   scenarios.main_host().run_function(() => io.rename(from, to))
 }
@@ -893,11 +907,6 @@ table Opener | arguments: Str                    | most_operations: Int {
 
 fn Opener.run(self, store: Str) -> CommandResult { run_command(@arguments.replace("STORE", store)) }
 
-// What a store says of itself, its searches and its records. It has to be sound.
-fn state_of(store: Str) -> Text {
-  output_of("check {store}") + output_of("status {store}") + output_of("search {store}")
-}
-
 fn make_store(store: Str, attributes: Str, mark: Str) {
   _ = output_of("create {store} {attributes}")
   _ = output_of("add {store}", "a,b,c\n" + List.filled_by(8, n => "{n},{n},{mark}\n").join(""))
@@ -906,7 +915,7 @@ fn make_store(store: Str, attributes: Str, mark: Str) {
 
 // Runs a scene with the stores s and new, which has more attributes. Each has a twin.
 fn with_two_stores(scene: fn()) {
-  scenarios.run(main, autostart: false, files: [("rows.csv", "a,b,c\n1,2,3\n")], () => {
+  on_new_machine(files: [("rows.csv", "a,b,c\n1,2,3\n")], () => {
     for name in ["s", "s_twin"] { make_store(name, "a=2 b=1 --field c", "old") }
     for name in ["new", "new_twin"] { make_store(name, "a=1 b=1 c=1", "new") }
     scene()
@@ -963,7 +972,7 @@ test "whenever a store is removed and replaced, a command keeps to one, or says 
 
 test "whenever a store is swapped in for one that's being made, it keeps its records"
     with scenarios {
-  scenarios.run(main, autostart: false, () => {
+  on_new_machine(() => {
     make_store("new", "a=1 b=1 c=1", "new")
     before = state_of("new")
     scenarios.main_host().run_function(() => io.make_folders("s"))
@@ -1011,7 +1020,7 @@ fn would_lose(records: Str) -> CommandResult {
 }
 
 test "a correction that would make records equal is refused, picked or not" with scenarios {
-  scenarios.run(main, autostart: false, () => {
+  on_new_machine(() => {
     _ = output_of("create p photographer=2 country=2 year=2 --field title")
     expect output_of("add p", near_duplicates) == "added 7 records\n"
     before = read_file_bytes("p/pages")
@@ -1026,11 +1035,6 @@ test "a correction that would make records equal is refused, picked or not" with
     expect output_of("search p")
       == near_duplicates.replace("Look at me", "Untitled").replace("Christmas Eve", "Untitled")
   })
-}
-
-// Returns the files of the store s, to show that a command leaves them alone.
-fn files_of_s() -> List<List<u8>?> {
-  ["pages", "journal", "tally"].map(name => read_file_bytes("s/{name}"))
 }
 
 // Kills a command just before one of its file operations, each in turn.
@@ -1098,7 +1102,7 @@ const early_journal = "812f3e6602581e9457b4c700000000140081b69262624131456669786
 fn from_hex(digits: Str) -> List<u8> { codec.from_hex(digits) else panic("it's hexadecimal") }
 
 fn with_early_journal(pages: [Text], scene: fn()) {
-  scenarios.run(main, autostart: false, () => {
+  on_new_machine(() => {
     write_file("s/pages", pages.flat_map(one => padded(from_hex(one))))
     write_file("s/journal", from_hex(early_journal))
     scene()
@@ -1140,7 +1144,7 @@ test "an earlier build's journal is refused if it doesn't make a sound store" wi
 }
 
 test "an earlier build's journal is refused beside pages that this one wrote" with scenarios {
-  scenarios.run(main, autostart: false, () => {
+  on_new_machine(() => {
     _ = output_of("create s a=1 --field t")
     _ = output_of("add s", "a,t\n1,w\n2,x\n3,y\n4,z\n")
     write_file("s/journal", from_hex(early_journal))
@@ -1223,55 +1227,50 @@ const spreadsheet = [
 ]
 
 test "a spreadsheet's empty year is found, tuned for and corrected halfway" with scenarios {
-  scenarios.run(
-    main,
-    autostart: false,
-    files: [("in.csv", spreadsheet.join("\r\n") + "\r\n")],
-    () => {
-      expect output_of("create p photographer=4 orientation=1 year=1 --field title")
-        == "created 64 buckets\n"
-      expect output_of("add p in.csv") == "added 8 records, and skipped 1 already there\n"
-      expect run_command("search p year=") == CommandResult {
-        stdout: "photographer,orientation,year,title\nSidibe,square,,Look at me\n",
-        stderr: "found 1 record, reading 32 of 64 buckets\n",
-      }
+  on_new_machine(files: [("in.csv", spreadsheet.join("\r\n") + "\r\n")], () => {
+    expect output_of("create p photographer=4 orientation=1 year=1 --field title")
+      == "created 64 buckets\n"
+    expect output_of("add p in.csv") == "added 8 records, and skipped 1 already there\n"
+    expect run_command("search p year=") == CommandResult {
+      stdout: "photographer,orientation,year,title\nSidibe,square,,Look at me\n",
+      stderr: "found 1 record, reading 32 of 64 buckets\n",
+    }
 
-      expect output_of("tune p --pairs 20 --groups 1") == """
-        photographer gives a bit to year: expected reads fall from 32.00 to 16.00
-        8 records in 64 buckets
-        bits: photographer=4 orientation=1 year=1
-        1 search by year: 22.00 buckets on average
-        expected reads: 22.00 buckets a search
-        reshuffling to photographer=3 orientation=1 year=2: 20 of 32 pairs done
-        then expected reads: 16.00 buckets a search
+    expect output_of("tune p --pairs 20 --groups 1") == """
+      photographer gives a bit to year: expected reads fall from 32.00 to 16.00
+      8 records in 64 buckets
+      bits: photographer=4 orientation=1 year=1
+      1 search by year: 22.00 buckets on average
+      expected reads: 22.00 buckets a search
+      reshuffling to photographer=3 orientation=1 year=2: 20 of 32 pairs done
+      then expected reads: 16.00 buckets a search
 
-        """
+      """
 
-      expect output_of("correct p year= --set year=1962 --set orientation=portrait")
-        == "corrected 1 record\n"
-      expect run_command("search p year=1956 --span year=1962..1963") == CommandResult {
-        stdout: """
-          photographer,orientation,year,title
-          Keita,portrait,1956,Two women
-          Parks,square,1956,"Store front, Mobile"
-          Sidibe,portrait,1962,Look at me
-
-          """
-          + `Sidibe,square,1963,"The ""twist"""`
-          + "\n",
-        stderr: "found 4 records, reading 60 of 64 buckets\n",
-      }
-
-      expect output_of("tune p") == """
-        no spare bit would tell enough values of year apart
-        8 records in 64 buckets
-        bits: photographer=3 orientation=1 year=2
-        1 search by year: 16 buckets each
-        1 search by year, with several values: 48.00 buckets on average
-        expected reads: 32.00 buckets a search
+    expect output_of("correct p year= --set year=1962 --set orientation=portrait")
+      == "corrected 1 record\n"
+    expect run_command("search p year=1956 --span year=1962..1963") == CommandResult {
+      stdout: """
+        photographer,orientation,year,title
+        Keita,portrait,1956,Two women
+        Parks,square,1956,"Store front, Mobile"
+        Sidibe,portrait,1962,Look at me
 
         """
-      expect output_of("check p") == "sound: 8 records, and 2 in the fullest bucket\n"
-    },
-  )
+        + `Sidibe,square,1963,"The ""twist"""`
+        + "\n",
+      stderr: "found 4 records, reading 60 of 64 buckets\n",
+    }
+
+    expect output_of("tune p") == """
+      no spare bit would tell enough values of year apart
+      8 records in 64 buckets
+      bits: photographer=3 orientation=1 year=2
+      1 search by year: 16 buckets each
+      1 search by year, with several values: 48.00 buckets on average
+      expected reads: 32.00 buckets a search
+
+      """
+    expect output_of("check p") == "sound: 8 records, and 2 in the fullest bucket\n"
+  })
 }
