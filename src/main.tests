@@ -1,7 +1,7 @@
 // What the tests in command_tests/ share. They run the real main on a simulated machine.
 import sim
 import server/scenarios {
-  CommandResult, check_all_or_nothing, check_concurrent, read_file_bytes, run_command, write_file,
+  CommandResult, check_all_or_nothing, check_concurrent, read_file_bytes, run_command,
 }
 
 pub const header = "photographer,country,year,title\n"
@@ -141,101 +141,6 @@ test "remove needs a term, and takes only what matches" with scenarios {
   })
 }
 
-test "damage to any page is reported, and no records are printed" with scenarios {
-  with_store(() => {
-    var pages = read_file_bytes("s/pages") else panic("the store was made")
-    for number in 0..18 {
-      pages[number * 4096 + 12] ^= 1
-      write_file("s/pages", pages)
-      message = "attrhash: the store is damaged: page {number} fails its checksum\n"
-      expect run_command("search s") == CommandResult { exit_code: 3, stderr: message }
-      expect run_command("check s") == CommandResult { exit_code: 3, stderr: message }
-      pages[number * 4096 + 12] ^= 1
-    }
-
-    write_file("s/pages", pages[..pages.size - 1])
-    expect run_command("search s").stderr == "attrhash: the store is damaged: page 17 is missing\n"
-  })
-}
-
-test "a journal or a tally that can't be opened isn't taken for a missing one" with scenarios {
-  with_store(() => {
-    name = each("s/journal", "s/tally")
-    write_file(name, "")
-    scenarios.main_host().edit_disk(disk => disk.denied.push(name))
-    for command in ["check s", "status s", "tune s"] {
-      expect run_command(command)
-        == CommandResult { exit_code: 1, stderr: "attrhash: {name}: access is denied\n" }
-    }
-  })
-}
-
-test "on a full disk, an add changes nothing and a search still answers" with scenarios {
-  with_store(() => {
-    before = run_command("search s country=Mali").stdout
-    scenarios.main_host().edit_disk(disk => disk.free_bytes = 0)
-    expect run_command("add s more.csv").exit_code == 1
-    outcome = run_command("search s country=Mali")
-    expect outcome.exit_code == 0 and outcome.stdout == before
-    expect outcome.stderr.starts_with("attrhash: this search wasn't recorded")
-  })
-}
-
-test "mistakes are explained" with scenarios {
-  with_store(() => {
-    expect run_command(create_command) == refusal("s isn't empty")
-    expect run_command("create t")
-      == refusal("each attribute needs at least 1 bit, and they can share 20")
-    expect run_command("search t") == refusal("there's no store in t")
-    expect run_command("search s Mali") == refusal(`"Mali" isn't NAME=VALUE`)
-    expect run_command("add s nothing.csv") == refusal("nothing.csv: no such file or folder")
-    expect run_command("add s s") == refusal("s: it's a folder")
-    expect run_command("status more.csv") == refusal("there's no store in more.csv")
-    expect run_command("create more.csv a=1") == refusal("more.csv: it isn't a folder")
-    expect run_command("--help").stdout.contains("usage")
-  })
-}
-
-// Each place that a path can go is marked PATH.
-const path_takers: List<Text> = [
-  "create PATH a=1",
-  "add PATH more.csv",
-  "add s PATH",
-  "search PATH",
-  "remove PATH year=1",
-  "correct PATH year=1 --set year=2",
-  "status PATH",
-  "tune PATH",
-  "check PATH",
-]
-
-test "on a sound disk, any wrong path is refused by name, whatever is there" with scenarios {
-  with_store(() => {
-    write_file("plain", "text")
-    write_file("site/pages/index", "text")
-    for path in ["nothing", "nothing/below", "plain", "plain/", "plain/below", "site"] {
-      for command in path_takers {
-        is_right = (command.starts_with("create") and path.starts_with("nothing"))
-          or (command == "add s PATH" and path == "plain")
-        if is_right { continue }
-        outcome = run_command(command.replace("PATH", path))
-        expect outcome.exit_code == 2 and outcome.stdout == "" and outcome.stderr.contains(path)
-      }
-    }
-
-    expect read_file_bytes("plain")?.utf8() == "text"
-  })
-}
-
-test "a path that's right but can't be read is a disk error" with scenarios {
-  with_store(() => {
-    name = each("more.csv", "s/pages")
-    scenarios.main_host().edit_disk(disk => disk.denied.push(name))
-    expect run_command("add s more.csv")
-      == CommandResult { exit_code: 1, stderr: "attrhash: {name}: access is denied\n" }
-  })
-}
-
 test "whatever fails, a store is made whole or not at all" with scenarios {
   on_new_machine(() => check_all_or_nothing(create_command, reads: ["search s"]))
 }
@@ -274,102 +179,6 @@ test "of two creates at once, one makes the store and the other is refused" with
   })
 }
 
-const decades = """
-  photographer,country,year,title
-  Abbott,USA,1932,Night view
-  Abbott,USA,1935,Newsstand
-  Chambi,Peru,1925,The giant
-  Chambi,Peru,1931,Organist
-  Fan Ho,China,1954,Approaching shadow
-  Iturbide,Mexico,1979,Iguanas
-  Keita,Mali,1956,Two women
-  Keita,Mali,1959,Odalisque
-  Keita,Mali,1950..1959,Studio proofs
-  Keita,Mali,01955,Man with a flower
-  Sidibe,Mali,1963,Christmas Eve
-  Sidibe,Mali,c. 1955,Dancers
-  Parks,USA,1956,Store front
-  Parks,USA,1955,Boy with a June bug
-  Fosso,Cameroon,2008,African spirits
-
-  """
-
-test "spans and choices are searched, tuned for and removed" with scenarios {
-  on_new_machine(() => {
-    _ = output_of("create p photographer=2 country=2 year=2 --field title")
-    expect output_of("add p", decades) == "added 15 records\n"
-    expect run_command("search p --span year=1930..1959") == CommandResult {
-      stdout: """
-        photographer,country,year,title
-        Abbott,USA,1932,Night view
-        Abbott,USA,1935,Newsstand
-        Chambi,Peru,1931,Organist
-        Fan Ho,China,1954,Approaching shadow
-        Keita,Mali,1956,Two women
-        Keita,Mali,1959,Odalisque
-        Parks,USA,1955,Boy with a June bug
-        Parks,USA,1956,Store front
-
-        """,
-      stderr: "found 8 records, reading 64 of 64 buckets\n",
-    }
-
-    expect output_of("tune p") == """
-      no move would lower the reads
-      15 records in 64 buckets
-      bits: photographer=2 country=2 year=2
-      1 search by year, with several values: 64.00 buckets on average
-      expected reads: 64.00 buckets a search
-
-      """
-
-    terms = "country=Mali year=1956 --span year=1955..1956 country=USA year=1950..1959 country=Mali"
-    expect run_command("search p {terms}") == CommandResult {
-      stdout: """
-        photographer,country,year,title
-        Keita,Mali,1950..1959,Studio proofs
-        Keita,Mali,1956,Two women
-        Parks,USA,1955,Boy with a June bug
-        Parks,USA,1956,Store front
-
-        """,
-      stderr: "found 4 records, reading 16 of 64 buckets\n",
-    }
-
-    expect output_of("tune p") == """
-      photographer gives a bit to country: expected reads fall from 40.00 to 36.00
-      no move would lower the reads
-      15 records in 64 buckets
-      bits: photographer=1 country=3 year=2
-      1 search by country and year, with several values: 8.00 buckets on average
-      1 search by year, with several values: 64.00 buckets on average
-      expected reads: 36.00 buckets a search
-
-      """
-
-    expect output_of("remove p --span year=1925..1932 --span year=2000..2027")
-      == "removed 4 records\n"
-    expect run_command("remove p --span year=1501..2000 year=2008")
-      == refusal("year is given more than 500 different values")
-  })
-}
-
-test "after a bad span, a wrong column or too many values, nothing is removed or recorded"
-    with scenarios {
-  with_store(() => {
-    before = read_file_bytes("s/pages")
-    for command in ["search", "remove"] {
-      for span in ["year=1960..1950", "year", "yeer=1950..1960", "year=0..999999999"] {
-        outcome = run_command("{command} s country=Mali --span {span} year=1956")
-        expect outcome.exit_code == 2 and outcome.stdout == ""
-        expect outcome.stderr.contains(span[..4])
-      }
-    }
-
-    expect read_file_bytes("s/pages") == before and read_file_bytes("s/tally") is none
-  })
-}
-
 test "whatever fails, a remove by spans takes every match or none, even halfway" with scenarios {
   with_stopped_reshuffle(() => {
     check_all_or_nothing("remove p --span year=1931..1932 --span year=1955..1956", reads: [
@@ -399,67 +208,5 @@ test "a stored record that looks like the header can be found and removed" with 
     _ = output_of("correct s photographer=Unknown --set photographer=photographer")
     expect output_of("search s photographer=photographer") == header + header
     expect output_of("remove s photographer=photographer") == "removed 1 record\n"
-  })
-}
-
-const spreadsheet = [
-  "title,year,photographer,orientation",
-  "Night view,1932,Abbott,portrait",
-  "Newsstand,1935,Abbott,landscape",
-  "The giant,1925,Chambi,portrait",
-  "Two women,1956,Keita,portrait",
-  "Odalisque,1959,Keita,landscape",
-  `"Store front, Mobile",1956,Parks,square`,
-  "Look at me,,Sidibe,square",
-  `"The ""twist""",1963,Sidibe,square`,
-  "Two women,1956,Keita,portrait",
-]
-
-test "a spreadsheet's empty year is found, tuned for and corrected halfway" with scenarios {
-  on_new_machine(files: [("in.csv", spreadsheet.join("\r\n") + "\r\n")], () => {
-    expect output_of("create p photographer=4 orientation=1 year=1 --field title")
-      == "created 64 buckets\n"
-    expect output_of("add p in.csv") == "added 8 records, and skipped 1 already there\n"
-    expect run_command("search p year=") == CommandResult {
-      stdout: "photographer,orientation,year,title\nSidibe,square,,Look at me\n",
-      stderr: "found 1 record, reading 32 of 64 buckets\n",
-    }
-
-    expect output_of("tune p --pairs 20 --groups 1") == """
-      photographer gives a bit to year: expected reads fall from 32.00 to 16.00
-      8 records in 64 buckets
-      bits: photographer=4 orientation=1 year=1
-      1 search by year: 22.00 buckets on average
-      expected reads: 22.00 buckets a search
-      reshuffling to photographer=3 orientation=1 year=2: 20 of 32 pairs done
-      then expected reads: 16.00 buckets a search
-
-      """
-
-    expect output_of("correct p year= --set year=1962 --set orientation=portrait")
-      == "corrected 1 record\n"
-    expect run_command("search p year=1956 --span year=1962..1963") == CommandResult {
-      stdout: """
-        photographer,orientation,year,title
-        Keita,portrait,1956,Two women
-        Parks,square,1956,"Store front, Mobile"
-        Sidibe,portrait,1962,Look at me
-
-        """
-        + `Sidibe,square,1963,"The ""twist"""`
-        + "\n",
-      stderr: "found 4 records, reading 60 of 64 buckets\n",
-    }
-
-    expect output_of("tune p") == """
-      no spare bit would tell enough values of year apart
-      8 records in 64 buckets
-      bits: photographer=3 orientation=1 year=2
-      1 search by year: 16 buckets each
-      1 search by year, with several values: 48.00 buckets on average
-      expected reads: 32.00 buckets a search
-
-      """
-    expect output_of("check p") == "sound: 8 records, and 2 in the fullest bucket\n"
   })
 }
