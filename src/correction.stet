@@ -78,3 +78,41 @@ pub fn Correction.apply(self, edit record: Record) {
     if new_value is some(value) { record[column] = value }
   }
 }
+
+// Whether `after` has just what the records in `before` turn into. Two different records that come
+// to be equal are there twice.
+pub spec fn Correction.turns_all(self, before: [Record], after: [Record]) -> Bool {
+  (every record: Record {
+    after.has(record) == any picked in before { @turns(picked, record) }
+  })
+    and every first: Record, second: Record, record: Record {
+      if before.has(first)
+          and before.has(second)
+          and @turns(first, record)
+          and @turns(second, record) {
+        first == second or after.count_of(record) >= 2
+      }
+    }
+}
+
+pub fn Correction.apply_to_all(self, edit records: List<Record>) {
+  proved require every record in records { record.size == @values.size }
+  claim records.size == (old records).size
+  claim @turns_all(old records, records)
+
+  for edit record in records { @apply(edit record) }
+
+  prove every i in 0..records.size {
+    every j in 0..i {
+      if records[i] == records[j] { records.count_of(records[j]) >= 2 }
+    }
+  } by {
+    count_of_repeated(records, j, i)
+  }
+
+  prove every i in 0..records.size {
+    every record: Record {
+      if @turns((old records)[i], record) { records[i] == record }
+    }
+  }
+}

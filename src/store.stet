@@ -313,80 +313,63 @@ pub fn Store.correct(take self, query: Query, correction: Correction) -> Size {
   claim if succeeds { Store.commit returned _ }
 
   var records = @take_out(query, correction).records
-  changed = records.size
   spec mistaken = records
-  for edit record in records { correction.apply(edit record) }
+  correction.apply_to_all(edit records)
+  proof no_two_become_one(mistaken, self, records, query, correction)
 
-  prove every record: Record {
-    records.has(record) == any picked in mistaken { correction.turns(picked, record) }
-  }
-
-  spec rest = self
-  spec corrected = records
+  changed = records.size
   lost = changed - @insert(records)
-  if lost > 0 {
-    fail Refused {
-      why: "that would lose {lost.with_noun("record", "records")}, by making some equal. "
-        + "Use remove for a true duplicate",
-    }
-  }
-
-  prove every start: Buckets, record: Record {
-    if reads_back(start)
-        and (old self).is_in_order(start)
-        and record.size == @catalog.columns.size {
-      corrected.count_of(record) + Int(rest.has(record, start)) <= 1
-    }
-  }
-
-  prove every i in 0..corrected.size {
-    every j in 0..i {
-      if corrected[i] == corrected[j] { corrected.count_of(corrected[j]) >= 2 }
-    }
-  } by {
-    count_of_repeated(corrected, j, i)
-  }
-
-  prove every i in 0..mistaken.size {
-    every record: Record {
-      if correction.turns(mistaken[i], record) { corrected[i] == record }
-    }
-  }
-
-  // A record is either taken out and corrected, or stays as it is among the rest.
-  prove every start: Buckets, stored: Record, record: Record {
-    if reads_back(start)
-        and (old self).is_in_order(start)
-        and (old self).has(stored, start)
-        and becomes(stored, record, query, correction) {
-      if mistaken.has(stored) {
-        correction.turns(stored, record) and not rest.has(record, start)
-      } else {
-        stored == record and rest.has(record, start)
-      }
-    }
-  } by {
-    prove if mistaken.has(stored) { corrected.count_of(record) > 0 }
-  }
-
-  // Two that were taken out and came to be equal would be among the corrected twice.
-  prove every start: Buckets, first: Record, second: Record, record: Record {
-    if reads_back(start)
-        and (old self).is_in_order(start)
-        and mistaken.has(first)
-        and mistaken.has(second)
-        and correction.turns(first, record)
-        and correction.turns(second, record) {
-      first == second
-    }
-  }
-
+  if lost > 0 { fail would_lose(lost) }
   @commit()
   changed
 }
 
+fn would_lose(records: Size) -> Refused {
+  Refused {
+    why: "that would lose {records.with_noun("record", "records")}, by making some equal. "
+      + "Use remove for a true duplicate",
+  }
+}
+
 spec fn becomes(before: Record, after: Record, query: Query, correction: Correction) -> Bool {
   if query.is_met_by(before) { correction.turns(before, after) } else { before == after }
+}
+
+// A correction takes out the mistaken records, and leaves the rest. Two records can only become one
+// if that's among the corrected twice, or is among the rest too.
+proof fn no_two_become_one(
+  mistaken: [Record],
+  rest: Store,
+  corrected: [Record],
+  query: Query,
+  correction: Correction,
+) {
+  require correction.turns_all(mistaken, corrected)
+  claim every start: Buckets, first: Record, second: Record, record: Record {
+    if is_set_apart(first, mistaken, rest, query, correction, start)
+        and is_set_apart(second, mistaken, rest, query, correction, start)
+        and becomes(first, record, query, correction)
+        and becomes(second, record, query, correction) {
+      first == second or corrected.count_of(record) + Int(rest.has(record, start)) >= 2
+    }
+  }
+}
+
+// Whether a record is among the mistaken if the correction changes it, and otherwise among the
+// rest.
+spec fn is_set_apart(
+  record: Record,
+  mistaken: [Record],
+  rest: Store,
+  query: Query,
+  correction: Correction,
+  start: Buckets,
+) -> Bool {
+  if query.is_met_by(record) and not correction.turns(record, record) {
+    mistaken.has(record)
+  } else {
+    rest.has(record, start)
+  }
 }
 
 // A remove may empty the store, so the records are only kept for a correction.

@@ -28,7 +28,7 @@ fn correct(folder: StoreFolder, terms: [Text], settings: [Text]) -> Size {
 
 fn check(folder: StoreFolder) -> ignorable Size { Store.open(folder, :reading).check() }
 
-fn would_lose(records: Size) -> Text {
+fn loss_message(records: Size) -> Text {
   "that would lose {records.with_noun("record", "records")}, by making some equal. "
     + "Use remove for a true duplicate"
 }
@@ -85,7 +85,7 @@ test "records that a correction would make equal are kept as they are" {
   _ = add(folder, [["Peru", "1971", "Lima"], ["Peru", "1917", "Lima"], ["Peru", "971", "Lima"]])
   terms: List<Text> = if each(true, false) { ["title=Lima"] } else { ["year=1917", "year=971"] }
   before = search(folder, [])
-  expect correct(folder, terms, ["year=1971"]) fails Refused { why: would_lose(2) }
+  expect correct(folder, terms, ["year=1971"]) fails Refused { why: loss_message(2) }
   expect search(folder, []) == before
   check(folder)
 }
@@ -198,7 +198,7 @@ fn expect_correction(
   }))
 
   if corrected.size < model.size {
-    why = would_lose(model.size - corrected.size)
+    why = loss_message(model.size - corrected.size)
     expect Store.open(folder, :writing)
       .correct(wanted.query(), settings.correction()) fails Refused { why }
     expect Fs.files == before
