@@ -4,12 +4,12 @@ import io
 import system
 import ./catalog { Catalog }
 import ./chains
+import ./command { Command, Selection, as_typed, was_asked }
 import ./correction { Correction }
 import ./output { print_line }
 import ./page_file { PageFile }
 import ./placement { Placement }
 import ./problem { Damaged, Refused, Replaced, refusing_wrong_path }
-import ./query { Query }
 import ./report
 import ./sheet
 import ./store { Store }
@@ -68,59 +68,6 @@ claim never uses files except [
 // A command looks up its store once at most.
 claim before StoreFolder.open(_) { not StoreFolder.open called }
 
-// Keeps records in a hash file whose addresses mix bits from several attributes.
-type Command =
-  // make a store, from NAME=BITS for each attribute
-  | create(store: cli.File, attributes: List<Text>, Create)
-  | add(store: cli.File, csv: cli.File?)  // add the records in a CSV file, or on standard input
-  | search(store: cli.File, Wanted)       // print the records that have a value given for each NAME
-  | remove(store: cli.File, Unwanted)     // remove the records that a search would print
-  | correct(store: cli.File, Mistaken)    // set columns in the records that a search would print
-  | status(store: cli.File)               // show the bits, the tally and the expected reads
-  | tune(store: cli.File, Tune)           // move bits to the attributes that people search by
-  | check(store: cli.File)                // read the whole store, and report any damage
-
-data Wanted {
-  terms: List<Text>,  // NAME=VALUE. Repeat a NAME for a choice of values
-  spans: List<Text>,  // give NAME each whole number from LOW to HIGH
-}
-
-// A forgotten term mustn't empty the store.
-data Unwanted {
-  terms: List<Text>,  // NAME=VALUE. Repeat a NAME for a choice of values
-  spans: List<Text>,  // give NAME each whole number from LOW to HIGH
-} where terms.size + spans.size > 0, "remove needs a term or a span"
-
-data Mistaken {
-  terms: List<Text>,     // NAME=VALUE. Repeat a NAME for a choice of values
-  spans: List<Text>,     // give NAME each whole number from LOW to HIGH
-  settings: List<Text>,  // give the column NAME this value in each of those records
-}
-  where terms.size + spans.size > 0, "correct needs a term or a span",
-    settings.size > 0, "correct needs a --set"
-
-data Create {
-  fields: List<Text>,  // a column that's stored, but has no part in the address
-}
-
-data Tune {
-  pairs: Count = 64,  // reshuffle N pairs of buckets in each group
-  groups: Count?,     // stop after N groups, and leave the rest for a later run
-}
-
-type Count = Int where it >= 1
-
-Command is cli.Cli
-Wanted is cli.Cli { terms as "TERMS", spans as "--span NAME=LOW..HIGH" }
-Unwanted is cli.Cli { terms as "TERMS", spans as "--span NAME=LOW..HIGH" }
-
-Mistaken is cli.Cli {
-  terms as "TERMS", spans as "--span NAME=LOW..HIGH", settings as "--set NAME=VALUE"
-}
-
-Tune is cli.Cli { pairs as "--pairs N", groups as "--groups N" }
-Create is cli.Cli { fields as "--field NAME" }
-
 const replaced = "the store was replaced or removed while this command ran"
 
 fn main() -> u8 {
@@ -146,12 +93,10 @@ fn run(command: Command) {
   match command {
     :create(store, attributes, options) => create(store.path(), attributes, options.fields)
     :add(store, file) => add(StoreFolder.open(store.path()), file?.path())
-    :search(store, wanted) => search(StoreFolder.open(store.path()), wanted.terms, wanted.spans)
-    :remove(store, unwanted) =>
-      remove(StoreFolder.open(store.path()), unwanted.terms, unwanted.spans)
-    :correct(store, mistaken) => {
-      correct(StoreFolder.open(store.path()), mistaken.terms, mistaken.spans, mistaken.settings)
-    }
+    :search(store, selection) => search(StoreFolder.open(store.path()), selection)
+    :remove(store, selection) => remove(StoreFolder.open(store.path()), selection)
+    :correct(store, selection, options) =>
+      correct(StoreFolder.open(store.path()), selection, options.settings)
     :status(store) => status(StoreFolder.open(store.path()))
     :tune(store, options) => {
       folder = StoreFolder.open(store.path())
@@ -179,8 +124,8 @@ fn add(folder: StoreFolder, file: Path?) {
   print_line("added {report.records(added)}{repeats}")
 }
 
-fn search(folder: StoreFolder, terms: [Text], spans: [Text]) {
-  claim before Store.search(opened, query) { was_asked(query, opened.catalog, terms, spans) }
+fn search(folder: StoreFolder, selection: Selection) {
+  claim before Store.search(opened, query) { was_asked(query, opened.catalog, selection) }
 
   // Each search is tallied once, as the query that it ran.
   claim tally.save_search.calls.size <= 1
@@ -191,7 +136,7 @@ fn search(folder: StoreFolder, terms: [Text], spans: [Text]) {
 
   opened = Store.open(folder, :reading)
   catalog = copy opened.catalog
-  query = Query.parse(catalog.columns, as_typed(terms), as_typed(spans))
+  query = selection.query(catalog)
   var found = opened.search(query)
 
   // It's recorded within its turn, so the tally can't change while a writer acts on it.
@@ -223,16 +168,16 @@ fn try_to_record(folder: StoreFolder, attribute_count: Size, made: Search) -> Te
   none
 }
 
-fn remove(folder: StoreFolder, terms: [Text], spans: [Text]) {
-  claim before Store.remove(opened, query) { was_asked(query, opened.catalog, terms, spans) }
+fn remove(folder: StoreFolder, selection: Selection) {
+  claim before Store.remove(opened, query) { was_asked(query, opened.catalog, selection) }
 
   opened = Store.open(folder, :writing)
-  query = Query.parse(opened.catalog.columns, as_typed(terms), as_typed(spans))
+  query = selection.query(opened.catalog)
   print_line("removed {report.records(opened.remove(query))}")
 }
 
-fn correct(folder: StoreFolder, terms: [Text], spans: [Text], settings: [Text]) {
-  claim before Store.correct(opened, query, _) { was_asked(query, opened.catalog, terms, spans) }
+fn correct(folder: StoreFolder, selection: Selection, settings: [Text]) {
+  claim before Store.correct(opened, query, _) { was_asked(query, opened.catalog, selection) }
   claim before Store.correct(opened, _, correction) {
     any Correction.parse(columns, typed) returned parsed {
       parsed == correction
@@ -246,7 +191,7 @@ fn correct(folder: StoreFolder, terms: [Text], spans: [Text], settings: [Text]) 
   claim tally.save_search never called
 
   opened = Store.open(folder, :writing)
-  query = Query.parse(opened.catalog.columns, as_typed(terms), as_typed(spans))
+  query = selection.query(opened.catalog)
   correction = Correction.parse(opened.catalog.columns, as_typed(settings))
   print_line("corrected {report.records(opened.correct(query, correction))}")
 }
@@ -265,23 +210,6 @@ fn status(folder: StoreFolder) {
   lines = report.status(opened.catalog, tally.load(folder, opened.catalog.attribute_count()))
   _ = take opened
   for line in lines { print_line(line) }
-}
-
-// Whether a query was parsed from these terms and spans, for this store's columns.
-spec fn was_asked(query: Query, catalog: Catalog, terms: [Text], spans: [Text]) -> Bool {
-  any Query.parse(columns, typed_terms, typed_spans) returned parsed {
-    parsed == query
-      and columns == catalog.columns
-      and as_typed(terms) returned typed_terms
-      and as_typed(spans) returned typed_spans
-  }
-}
-
-// Arguments arrive with some bytes escaped, which would keep them from matching a stored value.
-fn as_typed(arguments: [Text]) -> List<Text> {
-  arguments.map(argument => {
-    system.raw_name_bytes(argument).into_text() else fail Refused { why: "an argument isn't UTF-8" }
-  })
 }
 
 fn complain(exit_code: u8, message: Str) -> u8 {

@@ -1,6 +1,6 @@
 // Mistakes in a command, damaged pages and a disk that refuses, each with its exit code.
 import server/scenarios { CommandResult, read_file_bytes, run_command, write_file }
-import ../main { create_command, refusal, with_store }
+import ../main { on_new_machine, output_of, create_command, refusal, with_store }
 
 // Each place that a path can go is marked PATH.
 const path_takers: List<Text> = [
@@ -110,5 +110,21 @@ test "damage to any page is reported, and no records are printed" with scenarios
 
     write_file("s/pages", pages[..pages.size - 1])
     expect run_command("search s").stderr == "attrhash: the store is damaged: page 17 is missing\n"
+  })
+}
+
+test "the commands that pick records share their options, and each has its own complaint"
+    with scenarios {
+  on_new_machine(() => {
+    for command in ["search", "remove", "correct"] {
+      help = output_of("{command} --help")
+      expect help.starts_with("usage: attrhash {command} [options] STORE [TERMS...]\n")
+      expect help.contains("--span NAME=LOW..HIGH")
+        and help.contains("--set") == (command == "correct")
+    }
+
+    for command in ["remove", "correct"] {
+      expect run_command("{command} s") == refusal("{command} needs a term or a span (see --help)")
+    }
   })
 }
