@@ -49,6 +49,13 @@ pub CreateOptions is cli.Cli { fields as "--field NAME" }
 pub CorrectOptions is cli.Cli { settings as "--set NAME=VALUE" }
 pub TuneOptions is cli.Cli { pairs as "--pairs N", groups as "--groups N" }
 
+pub fn Command.store(self) -> read cli.File {
+  match self {
+    :create(store, ..) | :add(store, ..) | :search(store, ..) | :remove(store, ..) => store
+    :correct(store, ..) | :status(store) | :tune(store, ..) | :check(store) => store
+  }
+}
+
 fn Selection.is_everything(self) -> Bool { @terms.is_empty() and @spans.is_empty() }
 
 pub fn Selection.query(self, catalog: Catalog) -> Query {

@@ -9,7 +9,7 @@ import ./correction { Correction }
 import ./output { print_line }
 import ./page_file { PageFile }
 import ./placement { Placement }
-import ./problem { Damaged, Refused, Replaced, refusing_wrong_path }
+import ./problem { Refused, complaint_from, noticing_replacement, refusing_wrong_path }
 import ./report
 import ./sheet
 import ./store { Store }
@@ -68,42 +68,33 @@ claim never uses files except [
 // A command looks up its store once at most.
 claim before StoreFolder.open(_) { not StoreFolder.open called }
 
-const replaced = "the store was replaced or removed while this command ran"
-
 fn main() -> u8 {
   command = cli.read<Command>("attrhash") catch e { return cli.report(e) }
-  run(command) catch e {
-    return match e {
-      Refused(refused) => complain(2, refused.why)
-      Damaged(damaged) => complain(3, "the store is damaged: {damaged.what}")
-      // The paths that the user typed have been found by now, so what's missing was taken away.
-      // A save fails as busy if its draft was.
-      Replaced(_) | io.Error { reason: :missing | :busy, .. } => complain(2, replaced)
-      io.Error(failure) => complain(1, "{failure.unquoted()}")
-    }
-  }
-
-  0
+  complaint = complaint_from(() => noticing_replacement(() => run(command))) else return 0
+  message = "{complaint.cause.preface}{complaint.detail}"
+  io.report(complaint.cause.exit_code, "attrhash: {system.unquoted_line(message)}")
 }
 
 fn run(command: Command) {
   // Output that's lost has to fail the command, and a plain print can't.
   claim never uses Console except [io.with_stdout]
 
+  path = command.store().path()
+  if command is :create(_, attributes, options) { return create(path, attributes, options.fields) }
+
+  folder = StoreFolder.open(path)
   match command {
-    :create(store, attributes, options) => create(store.path(), attributes, options.fields)
-    :add(store, file) => add(StoreFolder.open(store.path()), file?.path())
-    :search(store, selection) => search(StoreFolder.open(store.path()), selection)
-    :remove(store, selection) => remove(StoreFolder.open(store.path()), selection)
-    :correct(store, selection, options) =>
-      correct(StoreFolder.open(store.path()), selection, options.settings)
-    :status(store) => status(StoreFolder.open(store.path()))
-    :tune(store, options) => {
-      folder = StoreFolder.open(store.path())
+    :create(..) => panic("create needs no store, and has been run")
+    :add(_, file) => add(folder, file?.path())
+    :search(_, selection) => search(folder, selection)
+    :remove(_, selection) => remove(folder, selection)
+    :correct(_, selection, options) => correct(folder, selection, options.settings)
+    :status(_) => status(folder)
+    :tune(_, options) => {
       tuning.tune(folder, options.pairs, options.groups)
       status(folder)
     }
-    :check(store) => check(StoreFolder.open(store.path()))
+    :check(_) => check(folder)
   }
 }
 
@@ -130,8 +121,10 @@ fn search(folder: StoreFolder, selection: Selection) {
   // Each search is tallied once, as the query that it ran.
   claim tally.save_search.calls.size <= 1
   claim if succeeds { tally.save_search called }
-  claim before tally.save_search(_, _, made) {
-    any Store.search(opened, query) returned _ { made == Search.of(opened.catalog.known_to(query)) }
+  claim before tally.save_search(_, _, saved) {
+    any Store.search(opened, query) returned _ {
+      saved == Search.of(opened.catalog.known_to(query))
+    }
   }
 
   opened = Store.open(folder, :reading)
@@ -140,10 +133,13 @@ fn search(folder: StoreFolder, selection: Selection) {
   var found = opened.search(query)
 
   // It's recorded within its turn, so the tally can't change while a writer acts on it.
-  why_not = try_to_record(folder, catalog.attribute_count(), Search.of(catalog.known_to(query)))
+  made = Search.of(catalog.known_to(query))
+  unrecorded = complaint_from(() => tally.save_search(folder, catalog.attribute_count(), made))
   _ = take opened  // A slow reader of the output mustn't keep writers waiting.
-  if why_not is some(why) {
-    io.print_error("attrhash: this search wasn't recorded: {why}")
+
+  // The answer is still right if the tally can't be saved, as on a full or read-only disk.
+  if unrecorded is some(complaint) {
+    io.print_error("attrhash: this search wasn't recorded: {complaint.detail}")
   }
 
   found.records.sort()
@@ -152,20 +148,6 @@ fn search(folder: StoreFolder, selection: Selection) {
     "found {report.records(found.records.size)}, "
       + "reading {found.buckets_read} of {catalog.bucket_count()} buckets"
   )
-}
-
-// Returns why not, if the tally can't be saved, as on a full or read-only disk. The search's answer
-// is still right.
-fn try_to_record(folder: StoreFolder, attribute_count: Size, made: Search) -> Text? {
-  tally.save_search(folder, attribute_count, made) catch e {
-    return match e {
-      Damaged(damaged) => damaged.what
-      Replaced(_) => replaced
-      io.Error(failure) => "{failure.unquoted()}"
-    }
-  }
-
-  none
 }
 
 fn remove(folder: StoreFolder, selection: Selection) {
@@ -210,8 +192,4 @@ fn status(folder: StoreFolder) {
   lines = report.status(opened.catalog, tally.load(folder, opened.catalog.attribute_count()))
   _ = take opened
   for line in lines { print_line(line) }
-}
-
-fn complain(exit_code: u8, message: Str) -> u8 {
-  io.report(exit_code, "attrhash: {system.unquoted_line(message)}")
 }

@@ -1,6 +1,6 @@
 // Mistakes in a command, damaged pages and a disk that refuses, each with its exit code.
 import server/scenarios { CommandResult, read_file_bytes, run_command, write_file }
-import ../main { on_new_machine, output_of, create_command, refusal, with_store }
+import ../main { create_command, on_new_machine, output_of, refusal, with_store }
 
 // Each place that a path can go is marked PATH.
 const path_takers: List<Text> = [
