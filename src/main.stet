@@ -15,28 +15,29 @@ import ./sheet
 import ./store { Store }
 import ./store_folder { StoreFolder }
 import ./tally { Search }
+import ./tally_cache { TallyCache }
+import ./tally_file
 import ./tuning
 import ./turns
 
 // A reshuffle only starts if it lowers the reads for the tally that was just loaded.
 claim before Placement.starting(placement, target, _) {
-  last tally.load returned searches and searches.reads(target) < searches.reads(placement.layout)
+  last tally_file.load returned tally and tally.reads(target) < tally.reads(placement.layout)
 }
 
 // No pair that's dealt raises the reads to expect, for a tally that was loaded in the same turn.
 claim before Placement.advanced(placement, direction) {
-  (after Store.open returned _ { tally.reload returned _ })
-    and last tally.reload returned loaded
-    and loaded.tally.weighted_reads(placement.advanced(direction))
-      <= loaded.tally.weighted_reads(placement)
+  (after Store.open returned _ { TallyCache.refreshed returned _ })
+    and last TallyCache.refreshed returned cache
+    and cache.tally.weighted_reads(placement.advanced(direction))
+      <= cache.tally.weighted_reads(placement)
 }
 
 // A reshuffle goes on just when its layout is strictly better. On a tie, it goes back.
 claim before Placement.advanced(placement, direction) {
-  last tally.reload returned loaded
+  last TallyCache.refreshed returned cache
     and (direction is :forwards)
-      == (loaded.tally.reads(placement.destination(:forwards))
-        < loaded.tally.reads(placement.layout))
+      == (cache.tally.reads(placement.destination(:forwards)) < cache.tally.reads(placement.layout))
 }
 
 // Records only change by way of the methods that have claims about what they commit.
@@ -62,7 +63,7 @@ claim never uses files except [
   PageFile.commit,
   PageFile.recover,
   PageFile.trim,
-  tally.save_search,
+  tally_file.save_search,
 ]
 
 // A command looks up its store once at most.
@@ -119,9 +120,9 @@ fn search(folder: StoreFolder, selection: Selection) {
   claim before Store.search(opened, query) { was_asked(query, opened.catalog, selection) }
 
   // Each search is tallied once, as the query that it ran.
-  claim tally.save_search.calls.size <= 1
-  claim if succeeds { tally.save_search called }
-  claim before tally.save_search(_, _, saved) {
+  claim tally_file.save_search.calls.size <= 1
+  claim if succeeds { tally_file.save_search called }
+  claim before tally_file.save_search(_, _, saved) {
     any Store.search(opened, query) returned _ {
       saved == Search.of(opened.catalog.known_to(query))
     }
@@ -134,7 +135,7 @@ fn search(folder: StoreFolder, selection: Selection) {
 
   // It's recorded within its turn, so the tally can't change while a writer acts on it.
   made = Search.of(catalog.known_to(query))
-  unrecorded = complaint_from(() => tally.save_search(folder, catalog.attribute_count(), made))
+  unrecorded = complaint_from(() => tally_file.save_search(folder, catalog.attribute_count(), made))
   _ = take opened  // A slow reader of the output mustn't keep writers waiting.
 
   // The answer is still right if the tally can't be saved, as on a full or read-only disk.
@@ -170,7 +171,7 @@ fn correct(folder: StoreFolder, selection: Selection, settings: [Text]) {
 
   // A refused correction commits nothing, and none is recorded as a search.
   claim if fails Refused(_) { chains.Chains.commit never called }
-  claim tally.save_search never called
+  claim tally_file.save_search never called
 
   opened = Store.open(folder, :writing)
   query = selection.query(opened.catalog)
@@ -181,7 +182,7 @@ fn correct(folder: StoreFolder, selection: Selection, settings: [Text]) {
 fn check(folder: StoreFolder) {
   opened = Store.open(folder, :reading)
   fullest = opened.check()
-  _ = tally.load(folder, opened.catalog.attribute_count())
+  _ = tally_file.load(folder, opened.catalog.attribute_count())
   records = report.records(opened.catalog.record_count)
   _ = take opened
   print_line("sound: {records}, and {fullest} in the fullest bucket")
@@ -189,7 +190,7 @@ fn check(folder: StoreFolder) {
 
 fn status(folder: StoreFolder) {
   opened = Store.open(folder, :reading)
-  lines = report.status(opened.catalog, tally.load(folder, opened.catalog.attribute_count()))
+  lines = report.status(opened.catalog, tally_file.load(folder, opened.catalog.attribute_count()))
   _ = take opened
   for line in lines { print_line(line) }
 }

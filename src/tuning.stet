@@ -6,17 +6,18 @@ import ./planner { Census }
 import ./report
 import ./store { Store }
 import ./store_folder { StoreFolder }
-import ./tally { Loaded }
+import ./tally_cache { TallyCache }
+import ./tally_file
 
 // Stops early, perhaps halfway through a reshuffle, once it has done `max_groups` groups.
 pub fn tune(folder: StoreFolder, pairs_per_group: Int, max_groups: Int?) {
-  var groups_done = 0, census: Census? = none, searches = Loaded.new()
+  var groups_done = 0, census: Census? = none, cache = TallyCache.new()
   while groups_done != max_groups {
     opened = Store.open(folder, :writing)
     reshuffle = copy opened.catalog.placement.reshuffle
     if reshuffle is some(under_way) {
-      searches = tally.reload(folder, opened.catalog.attribute_count(), searches)
-      news = deal_group(opened, edit searches, under_way, pairs_per_group)
+      cache = cache.refreshed(folder, opened.catalog.attribute_count())
+      news = deal_group(opened, edit cache, under_way, pairs_per_group)
       if news is some(line) { print_line(line) }
       groups_done += 1
     } else if census is some(counted) {
@@ -35,13 +36,12 @@ pub fn tune(folder: StoreFolder, pairs_per_group: Int, max_groups: Int?) {
 // the reshuffle, it returns the line that says so.
 fn deal_group(
   take opened: Store,
-  edit searches: Loaded,
+  edit cache: TallyCache,
   under_way: Reshuffle,
   pairs: Int,
 ) -> Text? {
   catalog = copy opened.catalog
-  direction =
-    planner.direction(catalog.placement.layout, under_way, layout => searches.reads(layout))
+  direction = planner.direction(catalog.placement.layout, under_way, layout => cache.reads(layout))
   opened.reshuffle(direction, pairs)
   if direction is :forwards or under_way.pairs_done > pairs { return none }
   report.undone(catalog, under_way)
@@ -51,12 +51,12 @@ data Decision { has_started: Bool, explanation: Text }
 
 fn start_best_handover(take opened: Store, folder: StoreFolder, census: Census) -> Decision {
   catalog = copy opened.catalog
-  searches = tally.load(folder, catalog.attribute_count())
-  handover = planner.best_handover(catalog.placement.layout, searches, census)
-    else return Decision { has_started: false, explanation: report.no_handover(catalog, searches) }
+  tally = tally_file.load(folder, catalog.attribute_count())
+  handover = planner.best_handover(catalog.placement.layout, tally, census)
+    else return Decision { has_started: false, explanation: report.no_handover(catalog, tally) }
 
   opened.start_reshuffle(handover.target, handover.slot)
-  Decision { has_started: true, explanation: report.handover(catalog, searches, handover) }
+  Decision { has_started: true, explanation: report.handover(catalog, tally, handover) }
 }
 
 fn take_census(folder: StoreFolder) -> Census {
