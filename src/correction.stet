@@ -10,11 +10,12 @@ pub fn Correction.parse(columns: [Text], settings: [Text]) -> Correction {
   claim if succeeds { result.sets_just(columns, settings) }
 
   // It only refuses a setting that names no column, or the same one as an earlier setting.
-  claim succeeds == are_fair(columns, settings)
+  claim succeeds == name_different_columns(columns, settings)
 
   var correction = Correction { values: columns.map(_ => none) }
   for at, setting in settings {
-    invariant correction.sets_just(columns, settings[..at]) and are_fair(columns, settings[..at])
+    invariant correction.sets_just(columns, settings[..at])
+      and name_different_columns(columns, settings[..at])
 
     (column, value) = split(setting, columns, "NAME=VALUE")
     prove says(setting, columns[column], value)
@@ -30,7 +31,8 @@ pub fn Correction.parse(columns: [Text], settings: [Text]) -> Correction {
   correction
 }
 
-spec fn are_fair(columns: [Text], settings: [Text]) -> Bool {
+// Whether each setting names a column, and no two name the same one.
+spec fn name_different_columns(columns: [Text], settings: [Text]) -> Bool {
   every at, setting in settings {
     names_a_column(setting, columns) and every earlier in settings[..at] {
       not any name: Text, first: Text, second: Text {

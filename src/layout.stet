@@ -242,8 +242,8 @@ fn spread(starts: [u32], hashes: [u32], mask: u32) -> List<u32> {
   buckets
 }
 
-// The different ways in which these hashes set the bits of a mask. Each group of `tune` runs this
-// for each recorded search, and for a few dozen hashes a list is quicker than a Set or a sort.
+// The different ways in which these hashes set the bits of a mask. Looking through the list for
+// each hash is affordable because a search gives an attribute at most 500 values.
 fn patterns(hashes: [u32], mask: u32) -> List<u32> {
   claim result.all_distinct(pattern => pattern)
   claim every pattern: u32 {

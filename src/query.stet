@@ -16,19 +16,19 @@ pub fn Query.parse(columns: [Text], terms: [Text], spans: [Text] = []) -> Query 
   // It asks for what each term and each span says, and for nothing else.
   claim if succeeds { result.asks_for(columns, terms, spans) }
   claim if succeeds {
-    are_fair(columns, terms, spans) and every values in result.values { values.size <= 500 }
+    are_well_formed(columns, terms, spans) and every values in result.values { values.size <= 500 }
   }
 
   // It only refuses a term or a span that names no column, a bad span, or too many values.
   claim if fails {
-    not are_fair(columns, terms, spans) or any name in columns {
+    not are_well_formed(columns, terms, spans) or any name in columns {
       any values: Set<Text> { are_too_many(values, name, terms, spans) }
     }
   }
 
   var query = Query { values: List.filled(columns.size, Set<Text>()) }
   for at, term in terms {
-    invariant query.asks_for(columns, terms[..at], []) and are_fair(columns, terms[..at], [])
+    invariant query.asks_for(columns, terms[..at], []) and are_well_formed(columns, terms[..at], [])
     invariant every values in query.values { values.size <= 500 }
 
     (column, value) = split(term, columns, "NAME=VALUE")
@@ -42,7 +42,8 @@ pub fn Query.parse(columns: [Text], terms: [Text], spans: [Text] = []) -> Query 
   }
 
   for at, span in spans {
-    invariant query.asks_for(columns, terms, spans[..at]) and are_fair(columns, terms, spans[..at])
+    invariant query.asks_for(columns, terms, spans[..at])
+      and are_well_formed(columns, terms, spans[..at])
     invariant every values in query.values { values.size <= 500 }
 
     (column, low, high) = parse_span(span, columns)
@@ -92,7 +93,7 @@ pub fn split(term: Text, columns: [Text], form: Str) -> (Size, Text) {
 
 // Returns the position of the column that a span names, and its lowest and highest numbers.
 fn parse_span(span: Text, columns: [Text]) -> (Size, Int, Int) {
-  claim succeeds == is_fair(span, columns)
+  claim succeeds == is_well_formed_span(span, columns)
   claim if succeeds { result.0 < columns.size and is_first(columns, result.0) }
   claim if succeeds {
     every name: Text, value: Text {
@@ -172,15 +173,16 @@ spec fn covers(span: Text, name: Text, value: Text) -> Bool {
   }
 }
 
-spec fn is_fair(span: Text, columns: [Text]) -> Bool {
+spec fn is_well_formed_span(span: Text, columns: [Text]) -> Bool {
   names_a_column(span, columns) and any name: Text, range: Text, low: Int, high: Int {
     says(span, name, range) and is_range(range, low, high)
   }
 }
 
-spec fn are_fair(columns: [Text], terms: [Text], spans: [Text]) -> Bool {
+// Whether each term and span names a column, and each span has a range.
+spec fn are_well_formed(columns: [Text], terms: [Text], spans: [Text]) -> Bool {
   (every term in terms { names_a_column(term, columns) })
-    and every span in spans { is_fair(span, columns) }
+    and every span in spans { is_well_formed_span(span, columns) }
 }
 
 spec fn is_given(value: Text, name: Text, terms: [Text], spans: [Text]) -> Bool {
