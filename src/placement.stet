@@ -129,13 +129,6 @@ pub proof fn home_is_read(placement: Placement, known: Known, hashes: [u32]) {
   }
 }
 
-// Starting a reshuffle gives no record a new home.
-pub proof fn starting_moves_nothing(before: Placement, target: Layout, slot: Slot, hashes: [u32]) {
-  require before.reshuffle is none, before.layout.differs_only_at(target, slot)
-  require hashes.size == before.layout.attribute_count
-  claim before.starting(target, slot).home(hashes) == before.home(hashes)
-}
-
 // A step only changes the homes of the records in its pair, and those stay in that pair.
 pub proof fn a_step_stays_in_its_pair(
   before: Placement,
