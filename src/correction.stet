@@ -108,8 +108,6 @@ pub fn Correction.apply_to_all(self, edit records: List<Record>) {
     every j in 0..i {
       if records[i] == records[j] { records.count_of(records[j]) >= 2 }
     }
-  } by {
-    count_of_repeated(records, j, i)
   }
 
   prove every i in 0..records.size {

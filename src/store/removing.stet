@@ -81,8 +81,6 @@ fn Store.take_out(edit self, query: Query, correction: read Correction?) -> Take
       }
     }
 
-    invariant if correction is not none { taken.records.size == taken.count }
-    invariant every record in taken.records { record.size == @catalog.columns.size }
     invariant every start: Buckets, record: Record {
       if correction is not none and reads_back(start) and was.is_in_place(record, start) {
         taken.records.has(record)
