@@ -149,9 +149,10 @@ fn Taken.take_from(
   held.size < size_before
 }
 
-fn is_to_be_taken(record: Record, query: Query, correction: read Correction?) -> Bool {
-  require record.size == query.values.size
-  require if correction is some(given) { record.size == given.values.size }
+// It's inline because a call for each record made a large remove slower.
+inline fn is_to_be_taken(record: Record, query: Query, correction: read Correction?) -> Bool {
+  proved require record.size == query.values.size
+  proved require if correction is some(given) { record.size == given.values.size }
   claim result
     == (query.is_met_by(record) and not (correction is some(given) and given.turns(record, record)))
 
