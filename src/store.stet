@@ -196,6 +196,7 @@ fn Store.commit(take self) {
 
   claim before Chains.commit(_) { Chains.write returned _ }
   claim if succeeds { Chains.commit returned _ }
+  claim if fails Refused(_) { Chains.commit never called }
 
   @chains.write(catalog_chain, bytes.encode(@catalog))
   @chains.commit()

@@ -47,6 +47,7 @@ pub fn Store.correct(take self, query: Query, correction: Correction) -> Size {
   }
 
   claim if succeeds { Store.commit returned _ }
+  claim if fails Refused(_) { Chains.commit never called }
 
   var records = @take_out(query, correction).records
   spec mistaken = records
